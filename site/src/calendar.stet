@@ -22,3 +22,5 @@ pub table Month | label: Str {
 // A date is the number of days gone by, so January starts at 0 and ends at 30.
 pub fn Month.start(self) -> Int { Int(self) * days_in_month }
 pub fn Month.end(self) -> Int { @start() + days_in_month }
+
+pub fn Month.has(self, day: Int) -> Bool { @start() <= day < @end() }
