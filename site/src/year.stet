@@ -16,7 +16,7 @@ const post = """
   st r s s r t s r s s t r s s r s t . sr s r t s r s s . r s rs
   t s r s . s r t . s s r . t s r . s . s r t . s . r s . . .
   s . t s . . r . s . t . s r . . s . . t s . r . . s . r . .
-  . s t . r . s . . s t . . r s . . s . t . . r s . . r . s .
+  . s t r . . s . . s t . . r s . . s . t . . r s . . r . s .
   t . s . r s . . t . s . r . . s . t s . . r . s . . s r . .
   s r . . t s . . s . r . . t . s . s . r . . s . r . s . . .
   . t s . . r . s . s . . r t . . s . r s . . . s . r . s . .

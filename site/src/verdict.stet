@@ -1,0 +1,70 @@
+// How the page judges one month's figures against those of the month before.
+import ./average { Average, is_less, rounding_keeps_order }
+
+pub data Figures { headline: Average?, open_age: Average? }
+
+pub table Verdict | label: Str {
+  misleading      | "Misleading improvement"
+  both_better     | "Better on both counts"
+  headline_better | "Headline down"
+  looks_worse     | "Headline up, pile younger"
+  both_worse      | "Worse on both counts"
+  headline_worse  | "Headline up"
+  quietly_older   | "Headline level, pile older"
+  headline_level  | "Headline level"
+  no_comparison   | "Nothing to compare yet"
+}
+
+// A figure that counted nobody, in either month, has no trend.
+pub type Trend = fell | level | rose | unknown
+
+// This compares whole days, as the page shows them, so a verdict never rests on a change that the
+// reader can't see.
+pub fn trend(before: Average?, after: Average?) -> Trend {
+  claim if result == :fell { is_below(after, before) }
+  claim if result == :rose { is_below(before, after) }
+
+  (some(from), some(to)) = (before, after) else return :unknown
+  proof rounding_keeps_order(from, to)
+  proof rounding_keeps_order(to, from)
+  change = to.rounded() - from.rounded()
+  if change < 0 { :fell } else if change > 0 { :rose } else { :level }
+}
+
+pub fn judge(before: Figures, after: Figures) -> Verdict {
+  // An improvement is misleading only when the headline falls while the waiting cases grow older on
+  // average. That's true of the exact averages, so rounding never accuses an office.
+  claim if result == :misleading {
+    is_below(after.headline, before.headline) and is_below(before.open_age, after.open_age)
+  }
+
+  // Nor is an office let off when the figures on the page show it.
+  claim (result == :misleading)
+    == (shows_below(after.headline, before.headline)
+      and shows_below(before.open_age, after.open_age))
+  claim if result == :both_better {
+    is_below(after.headline, before.headline) and is_below(after.open_age, before.open_age)
+  }
+
+  verdict_for(trend(before.headline, after.headline), trend(before.open_age, after.open_age))
+}
+
+table verdict_for(headline: Trend, open_age: Trend) -> Verdict {
+  :fell    | :rose => :misleading
+  :fell    | :fell => :both_better
+  :fell    | _     => :headline_better
+  :rose    | :fell => :looks_worse
+  :rose    | :rose => :both_worse
+  :rose    | _     => :headline_worse
+  :level   | :rose => :quietly_older
+  :level   | _     => :headline_level
+  :unknown | _     => :no_comparison
+}
+
+pub spec fn is_below(low: Average?, high: Average?) -> Bool {
+  low is some(a) and high is some(b) and is_less(a, b)
+}
+
+spec fn shows_below(low: Average?, high: Average?) -> Bool {
+  low is some(a) and high is some(b) and a.rounded() < b.rounded()
+}
