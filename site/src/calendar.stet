@@ -24,3 +24,5 @@ pub fn Month.start(self) -> Int { Int(self) * days_in_month }
 pub fn Month.end(self) -> Int { @start() + days_in_month }
 
 pub fn Month.has(self, day: Int) -> Bool { @start() <= day < @end() }
+
+pub fn Month.short_label(self) -> Str { @label.first_bytes(3) }

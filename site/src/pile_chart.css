@@ -1,0 +1,65 @@
+.pile {
+  display: grid;
+  grid-template: minmax(0, 1fr) 1.3rem / minmax(0, 1fr);
+  height: var(--chart-height, 20rem);
+  padding: 0.5rem 0 0 1.6rem;
+}
+
+.plot {
+  position: relative;
+  border-bottom: 1px solid var(--soft-ink);
+}
+
+svg {
+  position: absolute;
+  width: 100%;
+  height: 100%;
+}
+
+.bar { fill: var(--closed) }
+.open .bar { fill: var(--open) }
+
+.trail {
+  stroke: var(--open);
+  stroke-width: 1.5;
+  stroke-dasharray: 0 2.5 1.5 0;
+  vector-effect: non-scaling-stroke;
+}
+
+.months { display: flex }
+
+.month {
+  container-type: inline-size;
+  flex: none;
+  overflow: hidden;
+  border-left: 1px solid var(--soft-ink);
+  font: 0.72rem/1.3rem var(--font-sans);
+  color: var(--soft-ink);
+  text-align: center;
+}
+
+/* A month that's too narrow for its name shows its initial. */
+@container (width < 1.5rem) {
+  .month span { display: block; font-size: 0 }
+  .month span::first-letter { font-size: 0.68rem }
+}
+
+.ledger {
+  margin: 0;
+  font: clamp(0.75rem, 3vw, 0.875rem)/1.4 var(--font-sans);
+  font-variant-numeric: tabular-nums;
+}
+
+.closed-count { color: var(--closed) }
+.open-count { color: var(--open) }
+
+.ledger span { white-space: nowrap }
+
+.ledger span::before {
+  content: "";
+  display: inline-block;
+  width: 0.3em;
+  height: 0.8em;
+  margin-right: 0.3em;
+  background: currentColor;
+}

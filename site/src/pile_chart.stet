@@ -1,0 +1,61 @@
+import ./bars { Bar, bars_of, month_spans }
+import ./gridlines { Gridlines }
+import ./office { Office }
+import ./scale { Scale }
+
+// The dots above an open bar take this much of the chart's height.
+const trail_share = 0.045
+
+// The drawing's own units are applications across and days up.
+pub view PileChart(office: Office, scale: Scale) {
+  live bars = bars_of(office)
+
+  <div class="pile">
+    <div class="plot">
+      <svg
+        viewBox="0 {-scale.days} {scale.columns} {scale.days}"
+        preserveAspectRatio="none"
+        role="img"
+        aria-label="A bar for each of {office.received.size} applications, as tall as its wait"
+      >
+        for bar in @bars key bar.application.number {
+          <Column bar={bar} trail={scale.days * trail_share}/>
+        }
+      </svg>
+      <Gridlines scale={scale}/>
+    </div>
+    <MonthAxis office={office} scale={scale}/>
+  </div>
+}
+
+view Column(bar: Bar, trail: F64) {
+  live left = F64(bar.application.number)
+
+  <g class="column" class.open={bar.is_open}>
+    <rect class="bar" x={@left + 0.13} y={-bar.days} width="0.74" height={bar.days}/>
+    if bar.is_open {
+      <path class="trail" d="M {@left + 0.5} {-bar.days} v {-trail}"/>
+    }
+  </g>
+}
+
+view MonthAxis(office: Office, scale: Scale) {
+  <div class="months" aria-hidden="true">
+    for span in month_spans(office) {
+      <div class="month" style.width="{scale.percent_across(span.count)}%">
+        <span>{span.month.short_label()}</span>
+      </div>
+    }
+  </div>
+}
+
+// The sum that always balances, which is also the key to the bars' colors.
+pub view Ledger(office: Office) {
+  <p class="ledger">
+    <b>"{office.received.size}"</b>
+    " received = "
+    <span class="closed-count"><b>"{office.closed.size}"</b>" closed"</span>
+    " + "
+    <span class="open-count"><b>"{office.open.size}"</b>" still open"</span>
+  </p>
+}
