@@ -21,6 +21,10 @@
   --cohort: light-dark(#7a3d96, #d0a0ea);
 }
 
+.measure-headline { --measure: var(--closed) }
+.measure-open_age { --measure: var(--open) }
+.measure-eventual { --measure: var(--cohort) }
+
 body {
   background: var(--paper);
   color: var(--ink);

@@ -10,3 +10,10 @@ test "each application has a bar as tall as its wait, and the open ones are mark
   expect tab.attribute(css(".column:nth-child(1) .bar"), "height") == "5"
   expect tab.attribute(css(".open:nth-child(89) .bar"), "height") == "111"
 }
+
+test "one office has three waiting times, and the headline's cases are highlighted" {
+  tab = open_tab("/")
+  expect tab.texts(css(".figure")) == ["5 days", "86 days", "35 days"]
+  expect tab.count(css(".highlighted")) == 14
+  expect tab.texts(css(".level")) == ["5 days"]
+}

@@ -1,7 +1,7 @@
 // The three waiting times that one office can honestly report.
 import ./average { Average, average_of }
 import ./calendar { Month, days_in_month }
-import ./office { Application, ClosedCase, Office }
+import ./office { Application, Office }
 
 // The average wait of the cases that closed in the last 30 days. This is the published figure.
 pub fn headline(office: Office) -> Average? {
@@ -12,11 +12,11 @@ pub fn headline(office: Office) -> Average? {
       and average.total_days == counted.sum(case => case.closed - case.application.arrived)
   }
 
-  recent = office.closed.filter(case => is_recent(case, office.today))
+  recent = office.closed.filter(case => is_recent(case.closed, office.today))
   average_of(recent.sum(case => case.wait()), recent.size)
 }
 
-pub fn is_recent(case: ClosedCase, today: Int) -> Bool { case.closed > today - days_in_month }
+pub fn is_recent(closed: Int, today: Int) -> Bool { closed > today - days_in_month }
 
 // How long the open cases have waited so far, on average.
 pub fn open_age(office: Office) -> Average? {

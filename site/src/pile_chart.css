@@ -26,6 +26,36 @@ svg {
   vector-effect: non-scaling-stroke;
 }
 
+.highlight {
+  fill: var(--highlighter);
+  shape-rendering: crispEdges;
+}
+
+.bar, .trail { transition: opacity 0.3s }
+.has-lens .column:not(.highlighted) :is(.bar, .trail) { opacity: 0.24 }
+
+.level {
+  position: absolute;
+  inset-inline: 0;
+  margin-bottom: -1px;
+  border-top: 2px solid var(--measure);
+  filter: drop-shadow(0 1px 0 var(--sheet)) drop-shadow(0 -1px 0 var(--sheet));
+  pointer-events: none;
+}
+
+.level.floor { border-top-style: dashed }
+
+.level span {
+  position: absolute;
+  bottom: 0;
+  left: 2rem;
+  padding: 0.2em 0.55em 0.3em;
+  border-radius: 4px 4px 0 0;
+  background: var(--measure);
+  color: var(--sheet);
+  font: 700 0.8rem/1.2 var(--font-sans);
+}
+
 .months { display: flex }
 
 .month {

@@ -1,5 +1,6 @@
 import ./bars { Bar, bars_of, month_spans }
 import ./gridlines { Gridlines }
+import ./lens { Lens }
 import ./office { Office }
 import ./scale { Scale }
 
@@ -7,10 +8,10 @@ import ./scale { Scale }
 const trail_share = 0.045
 
 // The drawing's own units are applications across and days up.
-pub view PileChart(office: Office, scale: Scale) {
+pub view PileChart(office: Office, scale: Scale, lens: Lens? = none) {
   live bars = bars_of(office)
 
-  <div class="pile">
+  <div class="pile" class.has-lens={lens is not none}>
     <div class="plot">
       <svg
         viewBox="0 {-scale.days} {scale.columns} {scale.days}"
@@ -19,24 +20,47 @@ pub view PileChart(office: Office, scale: Scale) {
         aria-label="A bar for each of {office.received.size} applications, as tall as its wait"
       >
         for bar in @bars key bar.application.number {
-          <Column bar={bar} trail={scale.days * trail_share}/>
+          <Column
+            bar={bar}
+            is_highlighted={lens?.highlights(bar, office.today) else false}
+            trail={scale.days * trail_share}
+          />
         }
       </svg>
       <Gridlines scale={scale}/>
+      if lens is some(chosen) { <Level lens={chosen} office={office} scale={scale}/> }
     </div>
     <MonthAxis office={office} scale={scale}/>
   </div>
 }
 
-view Column(bar: Bar, trail: F64) {
+view Column(bar: Bar, is_highlighted: Bool, trail: F64) {
   live left = F64(bar.application.number)
 
-  <g class="column" class.open={bar.is_open}>
+  <g class="column" class.open={bar.is_open} class.highlighted={is_highlighted}>
+    if is_highlighted {
+      <rect class="highlight" x={@left} y="-100%" width="1" height="100%"/>
+    }
     <rect class="bar" x={@left + 0.13} y={-bar.days} width="0.74" height={bar.days}/>
     if bar.is_open {
       <path class="trail" d="M {@left + 0.5} {-bar.days} v {-trail}"/>
     }
   </g>
+}
+
+// A line across the bars, at the height of the measure.
+view Level(lens: Lens, office: Office, scale: Scale) {
+  live reading = lens.measure.read(office, lens.month)
+
+  if @reading.level() is some(days) {
+    <div
+      class="level measure-{lens.measure.name}"
+      class.floor={@reading is :at_least(_)}
+      style.bottom="{scale.percent_up(days)}%"
+    >
+      <span>{@reading.in_words()}</span>
+    </div>
+  }
 }
 
 view MonthAxis(office: Office, scale: Scale) {
