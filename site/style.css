@@ -25,7 +25,7 @@
 .measure-open_age { --measure: var(--open) }
 .measure-eventual { --measure: var(--cohort) }
 
-body {
+html, body {
   background: var(--paper);
   color: var(--ink);
 }
@@ -61,4 +61,21 @@ figure { margin: 0 }
   letter-spacing: 0.09em;
   text-transform: uppercase;
   color: var(--soft-ink);
+}
+
+.dateline {
+  display: flex;
+  flex-wrap: wrap;
+  justify-content: space-between;
+  align-items: baseline;
+  gap: 0 1rem;
+}
+
+.marked {
+  background: var(--highlighter);
+  box-shadow: 0 0 0 0.15em var(--highlighter);
+}
+
+@media (width < 40rem) {
+  .dateline { flex-direction: column }
 }

@@ -26,3 +26,24 @@ pub fn Month.end(self) -> Int { @start() + days_in_month }
 pub fn Month.has(self, day: Int) -> Bool { @start() <= day < @end() }
 
 pub fn Month.short_label(self) -> Str { @label.first_bytes(3) }
+
+pub fn last_full_month(day: Int) -> Month? { Month.all.last_where(month => month.end() <= day) }
+
+// The page gives no days of the month, since its February has a 30th.
+pub fn rough_date(day: Int) -> Text {
+  part = ["early ", "mid-", "late "][day % days_in_month / 10]
+  "{part}{Month.all[day / days_in_month].label}"
+}
+
+pub fn date_in_words(day: Int) -> Text {
+  if last_full_month(day) is some(month) and month.end() == day {
+    "end of {month.label}"
+  } else {
+    rough_date(day)
+  }
+}
+
+expect [0, 9, 10, 29].map(date_in_words)
+  == ["early January", "early January", "mid-January", "late January"]
+
+expect [30, 31, 360].map(date_in_words) == ["end of January", "early February", "end of December"]

@@ -1,0 +1,20 @@
+// A monthly report in words.
+import ./average { Average }
+import ./lens { days_in_words }
+import ./verdict { Figures, trend }
+
+pub fn commentary(before: Figures, after: Figures) -> Text {
+  headline = sentence("The headline", before.headline, after.headline)
+  open_age = sentence("The average age of the waiting cases", before.open_age, after.open_age)
+  "{headline else "No case was closed."} {open_age else "Nobody is waiting."}"
+}
+
+fn sentence(subject: Str, before: Average?, after: Average?) -> Text? {
+  now = days_in_words((try after).rounded())
+  was = before?.rounded() else return "{subject} is {now}."
+  match trend(before, after) {
+    :fell => "{subject} fell from {was} to {now}."
+    :rose => "{subject} rose from {was} to {now}."
+    else => "{subject} stayed at {now}."
+  }
+}

@@ -1,0 +1,142 @@
+// Where the reader runs the office.
+import icons { Icon }
+import widgets/tabs
+import ./calendar { Month, date_in_words, last_full_month }
+import ./game
+import ./lens { Lens, Measure, Side }
+import ./office { Office, Order }
+import ./pile_chart { Ledger, PileChart }
+import ./readout { Readout }
+import ./scale { Scale, scale_to_fit }
+import ./verdict_card { VerdictCard }
+
+pub view Desk() {
+  <div class="desk">
+    <Controls/>
+    <Dashboard office={game.office} scale={scale_to_fit(game.office)}/>
+    <div class="latest" role="status">
+      if game.reports.last() is some(report) { <VerdictCard key={report.month} report={report}/> }
+    </div>
+  </div>
+}
+
+view Controls() {
+  <div class="controls">
+    <h3>
+      if game.tenure.next_month() is some(month) {
+        "Who goes first in {month.label}?"
+      } else {
+        "Your year is over"
+      }
+    </h3>
+    <div class="orders">
+      for order in Order.all { <OrderButton order={order}/> }
+    </div>
+    <div class="tools">
+      <button
+        class="ghost small"
+        disabled={not game.tenure.has_begun() or game.tenure.is_over()}
+        on.click={game.carry_on()}
+      >
+        <Icon name={icons.fast_forward}/>"Same to year’s end"
+      </button>
+      <button
+        class="ghost small"
+        disabled={not game.tenure.has_begun()}
+        on.click={game.undo_a_month()}
+      >
+        <Icon name={icons.undo_2}/>"Undo"
+      </button>
+      <button
+        class="ghost small"
+        disabled={not game.tenure.has_begun()}
+        on.click={game.start_over()}
+      >
+        <Icon name={icons.rotate_ccw}/>"Start over"
+      </button>
+    </div>
+  </div>
+}
+
+view OrderButton(order: Order) {
+  <button
+    class="order"
+    class.latest-order={game.tenure.orders.last() == order}
+    aria-label={order.label}
+    aria-describedby="about-{order.name}"
+    disabled={game.tenure.is_over()}
+    on.click={game.run_a_month(order)}
+  >
+    <b>{order.label}</b>
+    <small id="about-{order.name}">{pitch(order)}</small>
+    <Icon name={icons.play}/>
+  </button>
+}
+
+table pitch(order: Order) -> Str {
+  :oldest  => "First come, first served."
+  :newest  => "Take from the top of the pile."
+  :easiest => "Quick cases now, tangled ones later."
+}
+
+view Dashboard(office: Office, scale: Scale) {
+  var measure = Measure.headline
+  var side = Side.left_out
+  var chosen_month: Month? = none
+
+  // Until the reader picks a month, this keeps up with the calendar as far as the surge's peak.
+  live month =
+    @chosen_month else last_full_month(min(office.today, Month.april.end())) else :january
+  live lens = Lens { measure: @measure, month: @month, side: @side }
+
+  <figure class="dashboard sheet">
+    <tabs.Tabs
+      id="measures"
+      class="measures"
+      aria-label="Measures"
+      items={Measure.all}
+      selected={@measure}
+      on.select={@measure = value}
+    >
+      view label(tab) {
+        <Readout measure={tab} office={office} month={@month}/>
+      }
+    </tabs.Tabs>
+    <tabs.Panel id="measures" class="panel">
+      <div class="dateline">
+        <p class="kicker today">{date_in_words(office.today)}</p>
+        <Ledger office={office}/>
+      </div>
+      <PileChart office={office} scale={scale} lens={@lens}/>
+      <div class="choices">
+        <SidePicker side={edit @side} lens={@lens} office={office}/>
+        <label class="follow">
+          "Follow applicants from"
+          <select value={@month} on.change={(@chosen_month, @measure) = (value, :eventual)}>
+            for choice in Month.all { <option value={choice.name}>{choice.label}</option> }
+          </select>
+        </label>
+      </div>
+    </tabs.Panel>
+  </figure>
+}
+
+view SidePicker(edit side: Side, lens: Lens, office: Office) {
+  <div class="sides" role="radiogroup" aria-label="Whom to highlight">
+    for choice in Side.all {
+      <label>
+        <input
+          type="radio"
+          name="side"
+          value={choice.name}
+          checked={@side == choice}
+          on.change={@side = choice}
+        />
+        <span>
+          <b class.marked={@side == choice}>"{choice.label}:"</b>
+          " {Lens { ..lens, side: choice }.describe(office)}"
+        </span>
+      </label>
+    }
+  </div>
+}

@@ -1,0 +1,76 @@
+import test_tabs { css }
+import ./helpers { lurch, play, read }
+
+with test_tabs
+
+test "the reader takes over a quiet office, with nothing to undo" {
+  tab = play([])
+  expect tab.is_visible("Who goes first in March?")
+  expect read(tab, ".desk .figure") == ["3 days", "no one to count", "3 days"]
+  expect read(tab, ".desk .ledger") == ["27 received = 27 closed + 0 still open"]
+  for label in ["Undo", "Start over", "Same to year’s end"] { expect tab.is_disabled(label) }
+}
+
+test "each application has a bar as tall as its wait, and the open ones are marked" {
+  tab = play(lurch)
+  expect read(tab, ".desk .ledger") == ["143 received = 113 closed + 30 still open"]
+  expect tab.count(css(".desk .bar")) == 143
+  expect tab.count(css(".desk .open .trail")) == 30
+  expect tab.attribute(css(".desk .column:nth-child(1) .bar"), "height") == "5"
+  expect tab.attribute(css(".desk .open:nth-child(89) .bar"), "height") == "111"
+}
+
+test "each measure highlights whom it leaves out, or whom it counts" {
+  tab = play(lurch)
+  expect read(tab, ".desk .figure") == ["5 days", "86 days", "35 days"]
+  for (name, level, counted) in [
+    ("headline", "5 days", 14), ("open_age", "86 days", 30), ("eventual", "35 days", 31),
+  ] {
+    tab.click(css(".desk .readout.measure-{name}"))
+    expect read(tab, ".desk .level") == [level]
+    expect tab.count(css(".desk .highlighted")) == 143 - counted
+    tab.click(css(".desk [value=counted]"))
+    expect tab.count(css(".desk .highlighted")) == counted
+    expect read(tab, ".sides label")[0].starts_with("Counted: {counted} people")
+    tab.click(css(".desk [value=left_out]"))
+  }
+}
+
+test "a month with open cases has only a floor, and one that's yet to come has nothing" {
+  tab = play(lurch)
+  tab.type("Follow applicants from", "May")
+  expect read(tab, ".desk .figure")[2] == "at least 85 days"
+  expect read(tab, ".desk .level.floor") == ["at least 85 days"]
+  tab.type("Follow applicants from", "October")
+  expect read(tab, ".desk .figure")[2] == "too early to say"
+  expect read(tab, ".desk .level").is_empty()
+}
+
+test "a falling headline is called misleading only while the pile grows older" {
+  tab = play(lurch[..5])
+  expect read(tab, ".desk .stamp") == ["Misleading improvement"]
+  expect read(tab, ".desk .commentary") == [
+    "The headline fell from 48 to 8 days. The average age of the waiting cases rose from 30 to 56 days.",
+  ]
+
+  fair = play(List.filled(10, Order.oldest))
+  expect read(fair, ".desk .stamp") == ["Better on both counts"]
+}
+
+test "a month can be undone and run another way" {
+  tab = play([:newest])
+  expect read(tab, ".desk .ledger") == ["50 received = 38 closed + 12 still open"]
+  tab.click("Undo")
+  expect read(tab, ".desk .ledger") == ["27 received = 27 closed + 0 still open"]
+  tab.click("Easiest first")
+  expect read(tab, ".desk .ledger") == ["50 received = 46 closed + 4 still open"]
+}
+
+test "the year ends in December with cases still open, and can be started over" {
+  tab = play([:easiest])
+  tab.click("Same to year’s end")
+  expect tab.is_visible("Your year is over") and tab.is_disabled("Oldest first")
+  expect read(tab, ".desk .ledger") == ["195 received = 187 closed + 8 still open"]
+  tab.click("Start over")
+  expect tab.is_visible("Who goes first in March?")
+}

@@ -1,0 +1,16 @@
+import test_tabs { BrowserTab, css, open_tab }
+import ./office { Order }
+
+// The page tests' figures were worked out by a separate model of the office, and not by this code.
+
+// Four months of first come, first served, and then two of the newest first.
+pub const lurch: List<Order> = [:oldest, :oldest, :oldest, :oldest, :newest, :newest]
+
+// Opens the page, and runs a month under each order, starting with March.
+pub fn play(orders: [Order]) -> BrowserTab {
+  tab = open_tab("/")
+  for order in orders { tab.click(order.label) }
+  tab
+}
+
+pub fn read(tab: BrowserTab, selector: Str) -> List<Text> { tab.texts(css(selector)) }

@@ -1,0 +1,32 @@
+// The reader's time in charge, which begins on the eve of the surge.
+import ./calendar { Month, months_in_year }
+import ./office { Order }
+import ./year { Plan }
+
+// January and February were run by someone else.
+const inherited: List<Order> = [:oldest, :oldest]
+
+pub type Tenure { pub readonly orders: List<Order> = [] }
+  claim inherited.size + @orders.size <= months_in_year
+
+pub fn Tenure.new() -> Tenure { Tenure {} }
+
+pub fn Tenure.plan(self) -> Plan { inherited + @orders }
+
+// This is none once the year is over.
+pub fn Tenure.next_month(self) -> Month? { Month.all.get(inherited.size + @orders.size) }
+
+pub fn Tenure.has_begun(self) -> Bool { not @orders.is_empty() }
+pub fn Tenure.is_over(self) -> Bool { @next_month() is none }
+
+pub fn Tenure.run_a_month(edit self, order: Order) {
+  if not @is_over() { @orders.push(order) }
+}
+
+// Keeps to the latest order for the rest of the year.
+pub fn Tenure.carry_on(edit self) {
+  order = @orders.last() else return
+  while not @is_over() { @run_a_month(order) }
+}
+
+pub fn Tenure.undo_a_month(edit self) { _ = @orders.pop() }
