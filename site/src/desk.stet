@@ -7,13 +7,13 @@ import ./lens { Lens, Measure, Side }
 import ./office { Office, Order }
 import ./pile_chart { Ledger, PileChart }
 import ./readout { Readout }
-import ./scale { Scale, scale_to_fit }
+import ./scale { Scale }
 import ./verdict_card { VerdictCard }
 
 pub view Desk() {
   <div class="desk">
     <Controls/>
-    <Dashboard office={game.office} scale={scale_to_fit(game.office)}/>
+    <Dashboard office={game.office} scale={game.scale}/>
     <div class="latest" role="status">
       if game.reports.last() is some(report) { <VerdictCard key={report.month} report={report}/> }
     </div>

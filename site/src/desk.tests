@@ -1,5 +1,5 @@
-import test_tabs { css }
-import ./helpers { lurch, play, read }
+import test_tabs { css, wait }
+import ./helpers { lurch, play, read, settle }
 
 with test_tabs
 
@@ -61,16 +61,61 @@ test "a month can be undone and run another way" {
   tab = play([:newest])
   expect read(tab, ".desk .ledger") == ["50 received = 38 closed + 12 still open"]
   tab.click("Undo")
+  settle()
   expect read(tab, ".desk .ledger") == ["27 received = 27 closed + 0 still open"]
   tab.click("Easiest first")
+  settle()
   expect read(tab, ".desk .ledger") == ["50 received = 46 closed + 4 still open"]
 }
 
 test "the year ends in December with cases still open, and can be started over" {
   tab = play([:easiest])
   tab.click("Same to year’s end")
+  settle()
   expect tab.is_visible("Your year is over") and tab.is_disabled("Oldest first")
   expect read(tab, ".desk .ledger") == ["195 received = 187 closed + 8 still open"]
   tab.click("Start over")
   expect tab.is_visible("Who goes first in March?")
+}
+
+test "a waiting application's bar grows day by day, and the report waits for the month's end" {
+  tab = play(lurch[..5])
+  tab.set_frame_rate(20)
+  tab.click("Newest first")
+  wait(600ms)
+  height = tab.attribute(css(".desk .open:nth-child(89) .bar"), "height")?.to_int() else 0
+  expect 81 < height < 111
+  expect read(tab, ".desk .verdict .kicker") == ["July’s report"]
+  wait(1s)
+  expect read(tab, ".desk .verdict .kicker") == ["August’s report"]
+}
+
+test "the ledger matches the bars on every frame, even when a month is interrupted" {
+  tab = play([])
+  tab.set_frame_rate(10)
+  always(
+    () => {
+      (all, open) = (tab.count(css(".desk .column")), tab.count(css(".desk .column.open")))
+      read(tab, ".desk .ledger") == ["{all} received = {all - open} closed + {open} still open"]
+    },
+    () => {
+      for label in [
+        "Newest first", "Same to year’s end", "Start over", "Easiest first", "Oldest first", "Undo",
+      ] {
+        tab.click(label)
+        wait(400ms)
+      }
+
+      settle()
+    },
+  )
+
+  expect read(tab, ".desk .ledger") == ["50 received = 46 closed + 4 still open"]
+}
+
+test "with reduced motion, a month is over at once" {
+  tab = play([])
+  tab.set_reduced_motion(true)
+  tab.click("Newest first")
+  expect read(tab, ".desk .today") == ["end of March"]
 }

@@ -1,14 +1,21 @@
 // The reader's own office, which several parts of the essay show.
 import ./office { Order }
+import ./playback { playback }
 import ./report
 import ./tenure { Tenure }
-import ./year { last_day, office_on }
+import ./year { last_day }
 
 pub var tenure = Tenure()
 
 pub live plan = @tenure.plan()
-pub live office = office_on(last_day(@plan), @plan)
-pub live reports = report.reports(@plan)
+live shown = playback(@plan, last_day(@plan))
+live planned_reports = report.reports(@plan)
+
+pub live office = @shown.office
+pub live scale = @shown.scale
+
+// A month's report comes out once that month has been played.
+pub live reports = @planned_reports.filter(planned => planned.month.end() <= @office.today)
 
 pub fn run_a_month(order: Order) { @tenure.run_a_month(order) }
 pub fn carry_on() { @tenure.carry_on() }

@@ -1,4 +1,4 @@
-import test_tabs { BrowserTab, css, open_tab }
+import test_tabs { BrowserTab, css, open_tab, wait }
 import ./office { Order }
 
 // The page tests' figures were worked out by a separate model of the office, and not by this code.
@@ -9,8 +9,13 @@ pub const lurch: List<Order> = [:oldest, :oldest, :oldest, :oldest, :newest, :ne
 // Opens the page, and runs a month under each order, starting with March.
 pub fn play(orders: [Order]) -> BrowserTab {
   tab = open_tab("/")
+  tab.set_frame_rate(2)
   for order in orders { tab.click(order.label) }
+  settle()
   tab
 }
+
+// Waits for the longest animation.
+pub fn settle() { wait(5s) }
 
 pub fn read(tab: BrowserTab, selector: Str) -> List<Text> { tab.texts(css(selector)) }

@@ -23,6 +23,17 @@ pub fn scale_to_fit(office: Office) -> Scale {
 pub fn Scale.percent_across(self, columns: Int) -> F64 { 100.0 * F64(columns) / @columns }
 pub fn Scale.percent_up(self, days: Int) -> F64 { 100.0 * F64(days) / @days }
 
+pub fn Scale.covering(self, other: Scale) -> Scale {
+  Scale { columns: max(@columns, other.columns), days: max(@days, other.days) }
+}
+
+pub fn Scale.toward(self, other: Scale, share: F64) -> Scale {
+  Scale {
+    columns: @columns + (other.columns - @columns) * share,
+    days: @days + (other.days - @days) * share,
+  }
+}
+
 // The round numbers of days at which to rule the chart.
 pub fn Scale.gridlines(self) -> List<Int> {
   top = @days.floor().to_int() else panic("a scale is finite")
