@@ -12,7 +12,7 @@
   --ink: light-dark(#1f2226, #ece8df);
   --soft-ink: light-dark(#615e57, #aaa69c);
   --line: light-dark(#e0d9ca, #393b40);
-  --highlighter: light-dark(#fdf0b8, #3b3722);
+  --highlighter: light-dark(#fdf3c8, #393623);
   --good: light-dark(#27693f, #7fce9b);
 
   /* The headline has the color of closed cases, and the open age that of open ones. */
@@ -57,6 +57,7 @@ figure { margin: 0 }
 }
 
 .kicker {
+  margin: 0;
   font: 700 0.75rem/1.4 var(--font-sans);
   letter-spacing: 0.09em;
   text-transform: uppercase;
@@ -73,9 +74,32 @@ figure { margin: 0 }
 
 .marked {
   background: var(--highlighter);
-  box-shadow: 0 0 0 0.15em var(--highlighter);
+  padding: 0.1em 0.2em;
+  margin-inline: -0.2em -0.1em;
 }
 
 @media (width < 40rem) {
   .dateline { flex-direction: column }
+}
+
+.prose {
+  display: grid;
+  align-content: start;
+  gap: 0.9rem;
+  max-width: 40rem;
+  font: clamp(1.06rem, 1.6vw, 1.22rem)/1.5 var(--font-heading);
+}
+
+.prose > * { margin: 0 }
+.lead { font-size: 1.15em; line-height: 1.4 }
+.aside { font: 0.9rem/1.5 var(--font-sans); color: var(--soft-ink) }
+.quote { color: var(--measure); white-space: nowrap }
+
+.chapter {
+  display: grid;
+  grid-template-columns: minmax(0, 1fr);
+  gap: 1.75rem;
+  margin-top: clamp(3rem, 7vw, 5.5rem);
+  padding-top: 1.5rem;
+  border-top: 2px solid var(--ink);
 }

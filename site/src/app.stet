@@ -1,8 +1,9 @@
 import ./desk { Desk }
+import ./story { Story }
 
 view Page() {
   <main>
-    <h1>"The Wait They Report"</h1>
-    <section id="office"><Desk/></section>
+    <Story/>
+    <Desk/>
   </main>
 }

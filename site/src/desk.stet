@@ -11,6 +11,19 @@ import ./scale { Scale }
 import ./verdict_card { VerdictCard }
 
 pub view Desk() {
+  <section id="office" class="chapter">
+    <header class="prose">
+      <h2>"Now it’s your office"</h2>
+      <p>
+        "It’s the eve of the same surge. You can’t hire, and you can’t turn anyone away. "
+        "Each month you decide one thing: who goes first."
+      </p>
+    </header>
+    <Workspace/>
+  </section>
+}
+
+view Workspace() {
   <div class="desk">
     <Controls/>
     <Dashboard office={game.office} scale={game.scale}/>

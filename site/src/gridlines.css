@@ -15,7 +15,4 @@ span, small {
 
 span { right: calc(100% + 0.3em) }
 
-small {
-  padding-right: 0.4em;
-  background: var(--sheet);
-}
+small { top: 0.5em; right: calc(100% + 0.3em) }

@@ -1,0 +1,65 @@
+.story {
+  --stage-height: min(88svh, 46rem);
+  --chart-height: 100%;
+  display: grid;
+  grid-template: "opening stage" auto "passages stage" auto / minmax(0, 1fr) minmax(0, 2fr);
+  column-gap: clamp(1.5rem, 4vw, 3.5rem);
+}
+
+.story header {
+  grid-area: opening;
+  align-content: center;
+  min-height: 92svh;
+}
+
+header :global(h1) {
+  font-size: clamp(2.5rem, 5.2vw, 4.4rem);
+  line-height: 0.98;
+}
+
+.passages { grid-area: passages }
+
+.passage {
+  min-height: 66svh;
+  transition: opacity 0.3s;
+}
+
+.passage:last-child { min-height: 80svh }
+.passage:not(.current) { opacity: 0.5 }
+.passage :global(h2) { font-size: clamp(1.35rem, 2.4vw, 1.9rem) }
+
+.stage {
+  grid-area: stage;
+  position: sticky;
+  top: calc((100svh - var(--stage-height)) / 2);
+  z-index: 1;
+  display: grid;
+  grid-template: auto auto minmax(0, 1fr) auto / minmax(0, 1fr);
+  gap: min(1rem, 1.8svh);
+  height: var(--stage-height);
+}
+
+.readouts {
+  display: grid;
+  grid-template-columns: repeat(3, minmax(0, 1fr));
+  gap: clamp(0.4rem, 2vw, 1.5rem);
+}
+
+.readouts > div { transition: opacity 0.3s, filter 0.3s }
+.resting { filter: grayscale(1); opacity: 0.55 }
+
+figcaption {
+  margin: 0;
+  font-size: clamp(0.75rem, 3vw, 0.95rem);
+  line-height: 1.3;
+  color: var(--ink);
+}
+
+/* On an upright phone, the passages slide under a chart that's pinned to the top. */
+@media (width < 60rem) and (orientation: portrait) {
+  .story { --stage-height: 50svh; display: block }
+  .story header { min-height: 0; padding-block: 2rem 1.5rem }
+  .stage { top: 0; gap: 0.3rem; margin-inline: -1rem; border-radius: 0; border-inline: 0 }
+  .passages { padding-top: 6svh }
+  .passage, .passage:last-child { min-height: 52svh; padding-bottom: 3rem }
+}
