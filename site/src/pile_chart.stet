@@ -1,5 +1,6 @@
 import ./bars { Bar, bars_of, month_spans }
 import ./gridlines { Gridlines }
+import ./inspector { Inspector }
 import ./lens { Lens }
 import ./office { Office }
 import ./scale { Scale }
@@ -8,7 +9,7 @@ import ./scale { Scale }
 const trail_share = 0.045
 
 // The drawing's own units are applications across and days up.
-pub view PileChart(office: Office, scale: Scale, lens: Lens? = none) {
+pub view PileChart(office: Office, scale: Scale, lens: Lens? = none, featured: Int? = none) {
   live bars = bars_of(office)
 
   <div class="pile" class.has-lens={lens is not none}>
@@ -29,6 +30,7 @@ pub view PileChart(office: Office, scale: Scale, lens: Lens? = none) {
       </svg>
       <Gridlines scale={scale}/>
       if lens is some(chosen) { <Level lens={chosen} office={office} scale={scale}/> }
+      <Inspector bars={@bars} scale={scale} featured={featured}/>
     </div>
     <MonthAxis office={office} scale={scale}/>
   </div>

@@ -42,6 +42,7 @@ fn scene_being_read() -> Scene {
 
 view Stage(scene: Scene) {
   live shown = playback(story_plan, scene.end_of.end(), first_day: 0)
+  live featured = if scene == :opening { scene.office().open.first()?.number } else { none }
 
   <figure class="stage sheet">
     <div class="readouts">
@@ -55,7 +56,12 @@ view Stage(scene: Scene) {
       <p class="kicker today">{date_in_words(@shown.office.today)}</p>
       <Ledger office={@shown.office}/>
     </div>
-    <PileChart office={@shown.office} scale={@shown.scale} lens={scene.lens()}/>
+    <PileChart
+      office={@shown.office}
+      scale={@shown.scale}
+      lens={scene.lens()}
+      featured={@featured}
+    />
     <figcaption>
       if scene.lens() is some(lens) {
         <b class="marked">"{lens.side.label}:"</b>

@@ -1,0 +1,65 @@
+// Lies over a chart, and tells the story of the bar that's pointed at, tapped or reached by keys.
+import ./applicants { name_of, outcome_of, request_of }
+import ./bars { Bar }
+import ./scale { Scale }
+
+// `featured` is the bar to tell of while the reader has picked none.
+pub view Inspector(bars: List<Bar>, scale: Scale, featured: Int?) {
+  var picked: Int? = none
+
+  live shown = if (@picked else featured) is some(number) { bars.get(number) } else { none }
+
+  fn point(event: PointerEvent) {
+    @picked = (event.x / event.width * scale.columns).floor().to_int()
+  }
+
+  fn step(event: KeyEvent) {
+    last = max(bars.size - 1, 0)
+    here = @shown?.application.number
+    next = match event.key {
+      "ArrowLeft" => (here else bars.size) - 1
+      "ArrowRight" => (here else -1) + 1
+      "Home" => 0
+      "End" => last
+      else => return
+    }
+
+    event.prevent_default()
+    @picked = next.clamp(0, last)
+  }
+
+  <div
+    class="inspector"
+    tabindex="0"
+    role="slider"
+    aria-label="Applicant"
+    aria-valuemin="0"
+    aria-valuemax={bars.size}
+    aria-valuenow={(@shown?.application.number else -1) + 1}
+    aria-valuetext={if @shown is some(bar) { spoken(bar) } else { "None chosen" }}
+    on.pointermove={point(event)}
+    on.click={point(event)}
+    on.pointerleave={if not event.touch { @picked = none }}
+    on.pointercancel={@picked = none}
+    on.blur={@picked = none}
+    on.keydown={if event.key == "Escape" { @picked = none } else { step(event) }}
+  >
+    if @shown is some(bar) { <Callout bar={bar} scale={scale}/> }
+  </div>
+}
+
+fn spoken(bar: Bar) -> Text {
+  "{name_of(bar.application)}. {request_of(bar.application)} {outcome_of(bar)}"
+}
+
+view Callout(bar: Bar, scale: Scale) {
+  live across = scale.percent_across(bar.application.number) + scale.percent_across(1) / 2.0
+
+  <div class="pointer" style.left="{@across}%" style.bottom="{scale.percent_up(bar.days)}%">
+    <div class="callout" class.leftward={@across > 50.0} class.open={bar.is_open}>
+      <b>{name_of(bar.application)}</b>
+      <span>{request_of(bar.application)}</span>
+      <b class="outcome">{outcome_of(bar)}</b>
+    </div>
+  </div>
+}

@@ -1,0 +1,42 @@
+import test_tabs { css }
+import ./helpers { lurch, play, read, settle }
+
+with test_tabs
+
+test "pointing at an open bar gives its wait so far, until the pointer leaves" {
+  tab = play(lurch)
+  width = tab.bounding_box(css(".desk .inspector")).width
+  tab.point_at(css(".desk .inspector"), width * 88.5 / 143.0, 50.0)
+  expect read(tab, ".desk .callout > *") == [
+    "Dora Whitlock",
+    "Applied in early May for a street party, a simple case.",
+    "Still waiting after 111 days.",
+  ]
+  tab.hover("Undo")
+  expect read(tab, ".desk .callout").is_empty()
+}
+
+test "the keys walk through the applicants, and stop at the ends" {
+  tab = play([])
+  tab.press_in(css(".desk .inspector"), "right")
+  tab.press("left")
+  expect read(tab, ".desk .callout b") == ["Amara Okafor", "Answered in 5 days."]
+  tab.press("end")
+  tab.press("right")
+  expect read(tab, ".desk .callout b") == ["Jonah Okafor", "Answered in 2 days."]
+  tab.press("escape")
+  expect read(tab, ".desk .callout").is_empty()
+}
+
+test "a tapped applicant stays, and goes if their month is undone" {
+  tab = play(lurch)
+  tab.tap(css(".desk .inspector"))
+  expect tab.count(css(".desk .callout")) == 1
+  tab.tap("Start over")
+  settle()
+  expect tab.count(css(".desk .callout")) == 0
+}
+
+test "the page opens on whoever has waited longest" {
+  expect read(play([]), ".stage .callout b") == ["Dora Whitlock", "Still waiting after 111 days."]
+}
