@@ -1,3 +1,4 @@
+import widgets/tooltips
 import ./desk { Desk }
 import ./story { Story }
 
@@ -6,4 +7,5 @@ view Page() {
     <Story/>
     <Desk/>
   </main>
+  <tooltips.Tooltips delay={0s}/>
 }

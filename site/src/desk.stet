@@ -3,6 +3,7 @@ import icons { Icon }
 import widgets/tabs
 import ./calendar { Month, date_in_words, last_full_month }
 import ./game
+import ./history { History }
 import ./lens { Lens, Measure, Side }
 import ./office { Office, Order }
 import ./pile_chart { Ledger, PileChart }
@@ -20,6 +21,7 @@ pub view Desk() {
       </p>
     </header>
     <Workspace/>
+    <History/>
   </section>
 }
 

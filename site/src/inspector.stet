@@ -53,7 +53,7 @@ fn spoken(bar: Bar) -> Text {
 }
 
 view Callout(bar: Bar, scale: Scale) {
-  live across = scale.percent_across(bar.application.number) + scale.percent_across(1) / 2.0
+  live across = scale.percent_to_middle(bar.application.number)
 
   <div class="pointer" style.left="{@across}%" style.bottom="{scale.percent_up(bar.days)}%">
     <div class="callout" class.leftward={@across > 50.0} class.open={bar.is_open}>

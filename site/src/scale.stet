@@ -21,6 +21,7 @@ pub fn scale_to_fit(office: Office) -> Scale {
 }
 
 pub fn Scale.percent_across(self, columns: Int) -> F64 { 100.0 * F64(columns) / @columns }
+pub fn Scale.percent_to_middle(self, column: Int) -> F64 { 100.0 * (F64(column) + 0.5) / @columns }
 pub fn Scale.percent_up(self, days: Int) -> F64 { 100.0 * F64(days) / @days }
 
 pub fn Scale.covering(self, other: Scale) -> Scale {

@@ -1,0 +1,71 @@
+// The reader's year so far, as a chart and as a table.
+import fields
+import extra/data_table { column }
+import ./game
+import ./report { Report }
+import ./series { reading_in }
+import ./office { Office }
+import ./trend_chart { TrendChart }
+
+pub view History() {
+  <section class="history sheet stack">
+    <h3>"Your year, month by month"</h3>
+    <TrendChart reports={game.reports} office={game.office}/>
+    <details>
+      <summary>"Open the office’s books"</summary>
+      <Books/>
+    </details>
+  </section>
+}
+
+data Entry {
+  month: Text,
+  order: Text,
+  received: Int,
+  closed: Int,
+  open: Int,
+  headline: Text,
+  open_age: Text,
+  eventual: Text,
+  verdict: Text,
+}
+
+Entry is fields.Fields
+
+fn entry_for(report: Report, office: Office) -> Entry {
+  Entry {
+    month: report.month.label,
+    order: report.order.label,
+    received: report.received,
+    closed: report.closed,
+    open: report.open,
+    headline: reading_in(report, :headline, office).in_words(),
+    open_age: reading_in(report, :open_age, office).in_words(),
+    eventual: reading_in(report, :eventual, office).in_words(),
+    verdict: report.verdict.label,
+  }
+}
+
+// The rows can't be sorted, since each verdict compares its row with the one above.
+const columns: List<data_table.Column> = [
+  column("month", "End of", sortable: false),
+  column("order", "Order", sortable: false),
+  column("received", "Received", sortable: false, numeric: true),
+  column("closed", "Closed", sortable: false, numeric: true),
+  column("open", "Open", sortable: false, numeric: true),
+  column("headline", "Headline", sortable: false, numeric: true),
+  column("open_age", "Age of open cases", sortable: false, numeric: true),
+  column("eventual", "Eventual wait", sortable: false, numeric: true),
+  column("verdict", "Verdict", sortable: false),
+]
+
+view Books() {
+  live entries = game.reports.map(report => entry_for(report, game.office))
+  live table = data_table.table(@entries, entry => entry.month, columns)
+
+  <data_table.Table table={@table} label="Monthly reports"/>
+  <p class="aside">
+    "Received and closed count from the start of the year. The eventual wait is for those who "
+    "applied in that month, as far as it’s known today."
+  </p>
+}

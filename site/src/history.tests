@@ -1,0 +1,45 @@
+import test_tabs { css }
+import ./helpers { lurch, play, read, settle }
+
+with test_tabs
+
+test "each line follows its own measure, and the eventual wait's stops where it isn't known" {
+  tab = play(lurch)
+  expect tab.attribute(css(".trend .measure-headline path"), "d")
+    == "M 0 -4 L 1 -3 L 2 -7 L 3 -18 L 4 -34 L 5 -48 L 6 -8 L 7 -5"
+  expect tab.attribute(css(".trend .measure-open_age path"), "d")
+    == "M 2 -7 L 3 -13 L 4 -24 L 5 -30 L 6 -56 L 7 -86"
+  expect tab.attribute(css(".trend .measure-eventual path"), "d")
+    == "M 0 -4 L 1 -3 L 2 -10 L 3 -35 M 7 -5"
+  expect tab.count(css(".trend .line .floor")) == 3
+  expect read(tab, ".trend .month.flagged b") == ["Jul", "Aug"]
+}
+
+test "nothing in a first come, first served year is called misleading" {
+  tab = play(List.filled(9, office.Order.oldest))
+  tab.click("Open the office’s books")
+  expect not tab.has_text(css("#office"), "Misleading")
+  tab.click("Newest first")
+  settle()
+  expect tab.has_text(css("#office"), "Misleading")
+}
+
+test "the books balance, and a floor becomes a final wait when the last case closes" {
+  tab = play(lurch)
+  tab.click("Open the office’s books")
+  expect read(tab, ".history tbody tr") == [
+    "January Oldest first 13 13 0 4 days no one to count 4 days Nothing to compare yet",
+    "February Oldest first 27 27 0 3 days no one to count 3 days Headline down",
+    "March Oldest first 50 41 9 7 days 7 days 10 days Headline up",
+    "April Oldest first 81 56 25 18 days 13 days 35 days Worse on both counts",
+    "May Oldest first 101 71 30 34 days 24 days at least 85 days Worse on both counts",
+    "June Oldest first 115 87 28 48 days 30 days at least 76 days Worse on both counts",
+    "July Newest first 129 99 30 8 days 56 days at least 14 days Misleading improvement",
+    "August Newest first 143 113 30 5 days 86 days 5 days Misleading improvement",
+  ]
+
+  tab.click("Oldest first")
+  settle()
+  expect read(tab, ".history tbody tr")[4]
+    == "May Oldest first 101 71 30 34 days 24 days 94 days Worse on both counts"
+}

@@ -1,0 +1,77 @@
+import ./calendar { Month, months_in_year }
+import ./gridlines { Gridlines }
+import ./lens { Measure }
+import ./office { Office }
+import ./report { Report }
+import ./scale { Scale, scale_for }
+import ./series { Point, path_through, series }
+import ./verdict_card { Stamp }
+
+pub view TrendChart(reports: List<Report>, office: Office) {
+  live lines = Measure.all.map(measure => (measure, series(reports, measure, office)))
+  live levels = @lines.flat_map(((_, points)) => points.filter_map(point => point.reading.level()))
+  live scale = scale_for(months_in_year, @levels.max() else 0)
+
+  <figure class="trend">
+    <Legend reports={reports}/>
+    <div
+      class="plot"
+      role="img"
+      aria-label="The three measures by month. The table below has the figures."
+    >
+      <div class="calendar">
+        for month in Month.all {
+          <MonthColumn month={month} report={reports.get(Int(month))}/>
+        }
+      </div>
+      <Gridlines scale={@scale}/>
+      for (measure, points) in @lines key measure {
+        <Line measure={measure} points={points} scale={@scale}/>
+      }
+    </div>
+  </figure>
+}
+
+view Legend(reports: List<Report>) {
+  <figcaption>
+    <span class="measure-headline"><i class="dot"></i>"The headline"</span>
+    <span class="measure-open_age"><i class="dot"></i>"Age of open cases"</span>
+    <span class="measure-eventual">
+      <i class="dot"></i>"Eventual wait of that month’s applicants"
+    </span>
+    <span class="measure-eventual">
+      <i class="dot floor"></i>"At least this, as some still wait"
+    </span>
+    if reports.first_where(report => report.verdict == :misleading) is some(report) {
+      <span><i class="swatch flagged"></i><Stamp report={report}/></span>
+    }
+  </figcaption>
+}
+
+view MonthColumn(month: Month, report: Report?) {
+  <div class="month" class.flagged={report?.verdict == :misleading}>
+    <p><b>{month.short_label()}</b>" "<small>{report?.order.name else ""}</small></p>
+  </div>
+}
+
+view Line(measure: Measure, points: List<Point>, scale: Scale) {
+  <div class="line measure-{measure.name}">
+    <svg
+      viewBox="-0.5 {-scale.days} {scale.columns} {scale.days}"
+      preserveAspectRatio="none"
+      aria-hidden="true"
+    >
+      <path d={path_through(points)}/>
+    </svg>
+    for point in points {
+      days = point.reading.level() else continue
+      <i
+        class="dot"
+        class.floor={point.reading is :at_least(_)}
+        style.left="{scale.percent_to_middle(Int(point.month))}%"
+        style.bottom="{scale.percent_up(days)}%"
+        data-tip="{point.month.label}: {point.reading.in_words()}"
+      ></i>
+    }
+  </div>
+}
