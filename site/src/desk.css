@@ -1,7 +1,10 @@
 .desk {
   display: grid;
-  grid-template: "controls dashboard" auto "latest dashboard" 1fr / 21rem minmax(0, 1fr);
-  gap: 1rem 2rem;
+  grid-template:
+    "controls dashboard" auto
+    "latest dashboard" auto
+    "goals dashboard" 1fr / 21rem minmax(0, 1fr);
+  gap: 0.8rem 2rem;
   --chart-height: clamp(15rem, 100svh - 27rem, 28rem);
 }
 
@@ -47,9 +50,11 @@
 
 .tools button { padding-inline: 0.4rem }
 
-.latest {
-  grid-area: latest;
-  padding-top: 1rem;
+.latest { grid-area: latest }
+.goals { grid-area: goals }
+
+.latest, .goals {
+  padding-top: 0.8rem;
   border-top: 1px solid var(--line);
 }
 
@@ -102,7 +107,7 @@
 .follow { flex: none; gap: 0.2rem; font-size: 0.8rem; color: var(--soft-ink) }
 
 @media (width < 60rem) {
-  .desk { grid-template: "controls" "dashboard" "latest" / minmax(0, 1fr) }
+  .desk { grid-template: "controls" "dashboard" "latest" "goals" / minmax(0, 1fr) }
   .orders { grid-template-columns: repeat(3, 1fr) }
 }
 

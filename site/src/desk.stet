@@ -2,6 +2,7 @@
 import icons { Icon }
 import widgets/tabs
 import ./calendar { Month, date_in_words, last_full_month }
+import ./checklist { Checklist }
 import ./game
 import ./history { History }
 import ./lens { Lens, Measure, Side }
@@ -32,6 +33,7 @@ view Workspace() {
     <div class="latest" role="status">
       if game.reports.last() is some(report) { <VerdictCard key={report.month} report={report}/> }
     </div>
+    <div class="goals"><Checklist reports={game.reports}/></div>
   </div>
 }
 
