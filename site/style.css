@@ -64,6 +64,12 @@ figure { margin: 0 }
   color: var(--soft-ink);
 }
 
+.readouts {
+  display: grid;
+  grid-template-columns: repeat(3, minmax(0, 1fr));
+  gap: clamp(0.4rem, 2vw, 1.5rem);
+}
+
 .dateline {
   display: flex;
   flex-wrap: wrap;

@@ -1,4 +1,5 @@
 import widgets/tooltips
+import ./comparison { Comparison }
 import ./desk { Desk }
 import ./story { Story }
 
@@ -6,6 +7,7 @@ view Page() {
   <main>
     <Story/>
     <Desk/>
+    <Comparison/>
   </main>
   <tooltips.Tooltips delay={0s}/>
 }

@@ -39,12 +39,6 @@ header :global(h1) {
   height: var(--stage-height);
 }
 
-.readouts {
-  display: grid;
-  grid-template-columns: repeat(3, minmax(0, 1fr));
-  gap: clamp(0.4rem, 2vw, 1.5rem);
-}
-
 .readouts > div { transition: opacity 0.3s, filter 0.3s }
 .resting { filter: grayscale(1); opacity: 0.55 }
 

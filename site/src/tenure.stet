@@ -11,6 +11,10 @@ pub type Tenure { pub readonly orders: List<Order> = [] }
 
 pub fn Tenure.new() -> Tenure { Tenure {} }
 
+pub fn Tenure.keeping_to(order: Order) -> Tenure {
+  Tenure { orders: List.filled(months_in_year - inherited.size, order) }
+}
+
 pub fn Tenure.plan(self) -> Plan { inherited + @orders }
 
 // This is none once the year is over.

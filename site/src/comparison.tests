@@ -1,0 +1,41 @@
+import test_tabs { css }
+import ./helpers { lurch, play, read }
+import ./measures { headline }
+import ./verdict
+
+test "the four offices show the same day, on one scale" with test_tabs {
+  tab = play(lurch)
+  expect read(tab, ".rival .figure") == [
+    "63 days", "30 days", "35 days",
+    "5 days", "137 days", "at least 79 days",
+    "26 days", "64 days", "20 days",
+    "5 days", "86 days", "35 days",
+  ]
+  expect read(tab, ".rival .open-count")
+    == ["27 still open", "36 still open", "12 still open", "30 still open"]
+  frames = [1, 2, 3, 4].map(n => tab.attribute(css(".rival:nth-child({n}) svg"), "viewBox"))
+  expect frames.all(frame => frame is not none and frame == frames[0])
+}
+
+test "the reader's office is left blank for a month that it hasn't reached" with test_tabs {
+  tab = play([:easiest])
+  expect tab.has_text(css(".yours"), "You haven’t run August yet.")
+  tab.type("Month to compare", "2")
+  expect read(tab, ".rival .open-count")
+    == ["9 still open", "12 still open", "4 still open", "4 still open"]
+}
+
+test "what's said of each order is true wherever the slider is" {
+  month = each(Month.all[2..])
+  [oldest, newest, easiest] = Order.all.map(
+    order => office_on(month.end(), Tenure.keeping_to(order).plan())
+  ) else panic("three orders")
+  for other in [newest, easiest] {
+    expect verdict.trend(headline(oldest), headline(other)) == :fell
+  }
+
+  expect oldest.closed.map(case => case.application) + oldest.open == oldest.received
+  expect newest.closed.count(case => case.wait() <= 7) * 2 > newest.received.size
+  expect easiest.open.size < min(oldest.open.size, newest.open.size)
+  expect easiest.open.count(case => case.difficulty == :tangled) * 2 > easiest.open.size
+}
