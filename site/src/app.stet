@@ -1,6 +1,7 @@
 import widgets/tooltips
 import ./comparison { Comparison }
 import ./desk { Desk }
+import ./portal { Portal }
 import ./story { Story }
 
 view Page() {
@@ -8,6 +9,7 @@ view Page() {
     <Story/>
     <Desk/>
     <Comparison/>
+    <Portal/>
   </main>
   <tooltips.Tooltips delay={0s}/>
 }

@@ -1,0 +1,44 @@
+// What a portal could tell its applicants, with each figure saying whom it's about.
+import ./calendar { Month }
+import ./lens { Measure, days_in_words, people, reading_of }
+import ./measures { eventual_wait, headline, open_age }
+import ./office { Office }
+
+pub fn notice(measure: Measure, office: Office) -> Text {
+  match measure {
+    :headline => about_closed(office)
+    :open_age => about_open(office)
+    :eventual => about_months(office)
+  }
+}
+
+fn about_closed(office: Office) -> Text {
+  recent = headline(office) else return "We answered nobody in the last 30 days."
+  "We answered {people(recent.cases)} in the last 30 days. "
+    + "They had waited {days_in_words(recent.rounded())} on average."
+}
+
+fn about_open(office: Office) -> Text {
+  ages = office.open.map(application => office.age(application))
+  longest = ages.max() else return "Nobody is waiting for an answer."
+  "We have yet to answer {people(ages.size)}. "
+    + "So far they have waited {reading_of(open_age(office)).in_words()} on average, "
+    + "and the longest has waited {days_in_words(longest)}."
+}
+
+// This tells of the first month that's unfinished, and the one before it. The latest finished month
+// would flatter an office that takes the newest first.
+fn about_months(office: Office) -> Text {
+  unfinished = Month.all.find_where(month => eventual_wait(office, month) is not :known(_)) else Month.all.size
+  months = Month.all.filter(month => unfinished - 1 <= Int(month) <= unfinished)
+  months.filter_map(month => about_month(office, month)).join(" ")
+}
+
+fn about_month(office: Office, month: Month) -> Text? {
+  reading = Measure.eventual.read(office, month)
+  match reading {
+    :days(_) => "Everyone who applied in {month.label} has an answer, after {reading.in_words()} on average."
+    :at_least(_) => "We haven’t finished with {month.label}, whose average will be {reading.in_words()}."
+    :nobody | :too_early => none
+  }
+}

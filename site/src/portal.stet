@@ -1,0 +1,63 @@
+// The essay's ending: two notices that the same office could publish on the same day.
+import icons { Icon }
+import ./calendar { date_in_words }
+import ./game
+import ./lens { Measure, reading_of }
+import ./measures { headline }
+import ./notice { notice }
+import ./scenes { Scene }
+
+pub view Portal() {
+  live is_yours = game.tenure.has_begun()
+  live office = if @is_yours { game.office } else { Scene.opening.office() }
+
+  <section id="portal" class="chapter">
+    <header class="prose">
+      <h2>"So what should the portal say?"</h2>
+      <p>
+        "No one figure is the real wait. Each leaves somebody out, but they leave out different "
+        "people, so publish all three and say whom each is about."
+      </p>
+      <p class="aside">
+        "Both notices are true of "
+        if @is_yours { "your office" } else { "the office in the story" }
+        " ({date_in_words(@office.today)})."
+      </p>
+    </header>
+    <div class="notices">
+      <Notice caption="What it says">
+        <p>"Average processing time"</p>
+        <p class="boast">{reading_of(headline(@office)).in_words()}</p>
+      </Notice>
+      <Notice caption="What it could say">
+        <dl>
+          for measure in Measure.all {
+            <div class="measure-{measure.name}">
+              <dt>{heading(measure)}</dt>
+              <dd>{notice(measure, @office)}</dd>
+            </div>
+          }
+        </dl>
+      </Notice>
+    </div>
+  </section>
+}
+
+table heading(measure: Measure) -> Str {
+  :headline => "Recent decisions"
+  :open_age => "If you’re still waiting"
+  :eventual => "From start to finish"
+}
+
+view Notice(caption: Str, children: view()) {
+  <figure>
+    <figcaption class="kicker">{caption}</figcaption>
+    <div class="notice">
+      <p class="masthead"><Icon name={icons.landmark}/>"Saltmarsh Permit Office"</p>
+      <div class="contents">
+        <h3>"How long does it take?"</h3>
+        children()
+      </div>
+    </div>
+  </figure>
+}

@@ -1,0 +1,28 @@
+import test_tabs
+import ./helpers { play, read }
+
+with test_tabs
+
+test "until the reader has run a month, the notices are about the story's office" {
+  tab = play([])
+  expect read(tab, "#portal .aside")
+    == ["Both notices are true of the office in the story (end of August)."]
+  expect read(tab, ".boast") == ["5 days"]
+  expect read(tab, ".notice dd") == [
+    "We answered 14 people in the last 30 days. They had waited 5 days on average.",
+    "We have yet to answer 30 people. So far they have waited 86 days on average, and the longest has waited 111 days.",
+    "Everyone who applied in April has an answer, after 35 days on average. We haven’t finished with May, whose average will be at least 85 days.",
+  ]
+}
+
+test "the reader's notice doesn't skip a buried month for a later one that's finished" {
+  tab = play([
+    :newest, :newest, :newest, :newest, :newest, :newest, :newest, :newest, :newest, :newest,
+  ])
+  expect read(tab, "#portal .aside") == ["Both notices are true of your office (end of December)."]
+  expect read(tab, ".boast") == ["47 days"]
+  expect read(tab, ".notice dd")[1..] == [
+    "We have yet to answer 24 people. So far they have waited 271 days on average, and the longest has waited 298 days.",
+    "Everyone who applied in February has an answer, after 3 days on average. We haven’t finished with March, whose average will be at least 137 days.",
+  ]
+}
