@@ -1,3 +1,4 @@
+import widgets/toasts
 import widgets/tooltips
 import ./comparison { Comparison }
 import ./desk { Desk }
@@ -11,5 +12,6 @@ view Page() {
     <Comparison/>
     <Portal/>
   </main>
+  <toasts.ToastList/>
   <tooltips.Tooltips delay={0s}/>
 }

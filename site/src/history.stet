@@ -5,11 +5,12 @@ import ./game
 import ./report { Report }
 import ./series { reading_in }
 import ./office { Office }
+import ./share { ShareButton }
 import ./trend_chart { TrendChart }
 
 pub view History() {
   <section class="history sheet stack">
-    <h3>"Your year, month by month"</h3>
+    <header><h3>"Your year, month by month"</h3><ShareButton/></header>
     <TrendChart reports={game.reports} office={game.office}/>
     <details>
       <summary>"Open the office’s books"</summary>

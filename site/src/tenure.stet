@@ -34,3 +34,16 @@ pub fn Tenure.carry_on(edit self) {
 }
 
 pub fn Tenure.undo_a_month(edit self) { _ = @orders.pop() }
+
+// In a link, each month is the first letter of its order.
+pub fn Tenure.code(self) -> Text { @orders.map(order => order.name.first_bytes(1)).join("") }
+
+// Reads as much as makes sense, since a link may have been cut short or had a full stop added.
+pub fn Tenure.from_code(code: Str) -> Tenure {
+  var tenure = Tenure()
+  for letter in code.bytes {
+    tenure.run_a_month(Order.all.first_where(order => order.name[0] == letter) else break)
+  }
+
+  tenure
+}
