@@ -3,6 +3,7 @@ import widgets/tooltips
 import ./comparison { Comparison }
 import ./desk { Desk }
 import ./portal { Portal }
+import ./small_print { SmallPrint }
 import ./story { Story }
 
 view Page() {
@@ -11,6 +12,7 @@ view Page() {
     <Desk/>
     <Comparison/>
     <Portal/>
+    <SmallPrint/>
   </main>
   <toasts.ToastList/>
   <tooltips.Tooltips delay={0s}/>
