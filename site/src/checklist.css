@@ -14,4 +14,5 @@ li {
   line-height: 1.3;
 }
 
+b { display: inline-block }
 .done { color: var(--good) }

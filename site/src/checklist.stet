@@ -11,8 +11,8 @@ pub view Checklist(reports: List<Report>) {
         <li class.done={first is not none}>
           <Icon name={if first is none { icons.circle } else { icons.circle_check }}/>
           <span>
-            {challenge.label}
-            if first is some(report) { <b>" Done in {report.month.label}."</b> }
+            "{challenge.label} "
+            if first is some(report) { <b>"Done in {report.month.label}."</b> }
           </span>
         </li>
       }

@@ -5,7 +5,7 @@
     "latest dashboard" auto
     "goals dashboard" 1fr / 21rem minmax(0, 1fr);
   gap: 0.8rem 2rem;
-  --chart-height: clamp(15rem, 100svh - 27rem, 28rem);
+  --chart-height: clamp(15rem, 100svh - 29.5rem, 28rem);
 }
 
 .controls {
@@ -13,6 +13,9 @@
   display: grid;
   gap: 0.7rem;
 }
+
+/* A heading that wrapped in September would move the buttons from under the pointer. */
+.controls h3 { font-size: clamp(1.1rem, 5vw, 1.3rem); white-space: nowrap }
 
 .orders {
   display: grid;
@@ -117,5 +120,7 @@
   .order b { font-size: 0.92rem }
   .order small, .order :global(svg) { display: none }
   .choices { flex-direction: column; align-items: stretch }
+  .sides label { font-size: 0.8rem }
+  .follow { grid-template-columns: auto 1fr; align-items: center; gap: 0.75rem }
   .latest { border: 0 }
 }

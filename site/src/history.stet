@@ -7,6 +7,7 @@ import ./series { reading_in }
 import ./office { Office }
 import ./share { ShareButton }
 import ./trend_chart { TrendChart }
+import ./verdict_card { Stamp }
 
 pub view History() {
   <section class="history sheet stack">
@@ -64,7 +65,17 @@ view Books() {
   live entries = game.reports.map(report => entry_for(report, game.office))
   live table = data_table.table(@entries, entry => entry.month, columns)
 
-  <data_table.Table table={@table} label="Monthly reports"/>
+  <data_table.Table table={@table} label="Monthly reports">
+    view cell(entry, field) {
+      if field == "verdict"
+          and game.reports.first_where(report => report.month.label == entry.month)
+            is some(report) {
+        <Stamp report={report}/>
+      } else {
+        {@table.cell_text(entry, field)}
+      }
+    }
+  </data_table.Table>
   <p class="aside">
     "Received and closed count from the start of the year. The eventual wait is for those who "
     "applied in that month, as far as it’s known today."

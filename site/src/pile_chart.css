@@ -48,7 +48,7 @@ svg {
 .level span {
   position: absolute;
   bottom: 0;
-  left: 2rem;
+  left: 0;
   padding: 0.2em 0.55em 0.3em;
   border-radius: 4px 4px 0 0;
   background: var(--measure);

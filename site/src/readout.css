@@ -19,7 +19,6 @@
 .figure {
   --size: clamp(1.5rem, 3.6vw, 2.9rem);
   font: clamp(0.8rem, 1.5vw, 1.1rem)/1 var(--font-heading);
-  white-space: nowrap;
 }
 
 /* The empty piece keeps the line's height while there's no number on it. */

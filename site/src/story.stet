@@ -67,7 +67,7 @@ view Stage(scene: Scene) {
         <b class="marked">"{lens.side.label}:"</b>
         " {lens.describe(@shown.office)}"
       } else {
-        "One bar for each application, in the order they came in"
+        "Each bar is an application. Pick one to see whose."
       }
     </figcaption>
   </figure>
