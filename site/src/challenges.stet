@@ -2,10 +2,10 @@
 import ./report { Report }
 
 pub table Challenge | label: Str {
-  flatter | "Cut the headline while the pile grows older."
-  hide | "Report under a week while the pile’s average age is over 100 days."
-  confess | "Make the pile younger and the headline worse."
-  improve | "Bring both down in the same month."
+  flatter           | "Cut the headline while the pile grows older."
+  hide              | "Report under a week while the pile’s average age is over 100 days."
+  confess           | "Make the pile younger and the headline worse."
+  improve           | "Bring both down in the same month."
 }
 
 pub fn Challenge.is_met_by(self, report: Report) -> Bool {

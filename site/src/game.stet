@@ -1,10 +1,11 @@
 // The reader's own office, which several parts of the essay show.
 import router
+import ./calendar { last_full_month }
 import ./office { Order }
 import ./playback { playback }
 import ./report
 import ./tenure { Tenure }
-import ./year { last_day }
+import ./year { last_day, office_on }
 
 pub var tenure = Tenure.from_code(router.query("year") else "")
 
@@ -15,8 +16,10 @@ live planned_reports = report.reports(@plan)
 pub live office = @shown.office
 pub live scale = @shown.scale
 
-// A month's report comes out once that month has been played.
-pub live reports = @planned_reports.filter(planned => planned.month.end() <= @office.today)
+// These change once a month has been played, and not on every frame.
+live reported_day = last_full_month(@office.today)?.end() else 0
+pub live reports = @planned_reports.filter(planned => planned.month.end() <= @reported_day)
+pub live reported_office = office_on(@reported_day, @plan)
 
 pub fn run_a_month(order: Order) { @tenure.run_a_month(order) }
 pub fn carry_on() { @tenure.carry_on() }

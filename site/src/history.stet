@@ -12,7 +12,7 @@ import ./verdict_card { Stamp }
 pub view History() {
   <section class="history sheet stack">
     <header><h3>"Your year, month by month"</h3><ShareButton/></header>
-    <TrendChart reports={game.reports} office={game.office}/>
+    <TrendChart reports={game.reports} office={game.reported_office}/>
     <details>
       <summary>"Open the office’s books"</summary>
       <Books/>
@@ -62,7 +62,7 @@ const columns: List<data_table.Column> = [
 ]
 
 view Books() {
-  live entries = game.reports.map(report => entry_for(report, game.office))
+  live entries = game.reports.map(report => entry_for(report, game.reported_office))
   live table = data_table.table(@entries, entry => entry.month, columns)
 
   <data_table.Table table={@table} label="Monthly reports">

@@ -29,7 +29,8 @@ fn about_open(office: Office) -> Text {
 // This tells of the first month that's unfinished, and the one before it. The latest finished month
 // would flatter an office that takes the newest first.
 fn about_months(office: Office) -> Text {
-  unfinished = Month.all.find_where(month => eventual_wait(office, month) is not :known(_)) else Month.all.size
+  unfinished =
+    Month.all.find_where(month => eventual_wait(office, month) is not :known(_)) else Month.all.size
   months = Month.all.filter(month => unfinished - 1 <= Int(month) <= unfinished)
   months.filter_map(month => about_month(office, month)).join(" ")
 }
@@ -37,8 +38,10 @@ fn about_months(office: Office) -> Text {
 fn about_month(office: Office, month: Month) -> Text? {
   reading = Measure.eventual.read(office, month)
   match reading {
-    :days(_) => "Everyone who applied in {month.label} has an answer, after {reading.in_words()} on average."
-    :at_least(_) => "We haven’t finished with {month.label}, whose average will be {reading.in_words()}."
+    :days(_) =>
+      "Everyone who applied in {month.label} has an answer, after {reading.in_words()} on average."
+    :at_least(_) =>
+      "We haven’t finished with {month.label}, whose average will be {reading.in_words()}."
     :nobody | :too_early => none
   }
 }

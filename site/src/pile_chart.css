@@ -31,15 +31,15 @@ svg {
   shape-rendering: crispEdges;
 }
 
-.bar, .trail { transition: opacity 0.3s }
-.has-lens .column:not(.highlighted) :is(.bar, .trail) { opacity: 0.24 }
+.has-lens .column:not(.highlighted) { fill-opacity: 0.26; stroke-opacity: 0.26 }
 
 .level {
   position: absolute;
   inset-inline: 0;
   margin-bottom: -1px;
   border-top: 2px solid var(--measure);
-  filter: drop-shadow(0 1px 0 var(--sheet)) drop-shadow(0 -1px 0 var(--sheet));
+  background: var(--sheet);
+  box-shadow: 0 1px var(--sheet), 0 -1px var(--sheet);
   pointer-events: none;
 }
 
@@ -52,6 +52,7 @@ svg {
   padding: 0.2em 0.55em 0.3em;
   border-radius: 4px 4px 0 0;
   background: var(--measure);
+  box-shadow: 1px -1px var(--sheet);
   color: var(--sheet);
   font: 700 0.8rem/1.2 var(--font-sans);
 }

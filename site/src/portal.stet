@@ -9,7 +9,7 @@ import ./scenes { Scene }
 
 pub view Portal() {
   live is_yours = game.tenure.has_begun()
-  live office = if @is_yours { game.office } else { Scene.opening.office() }
+  live office = if @is_yours { game.reported_office } else { Scene.opening.office() }
 
   <section id="portal" class="chapter">
     <header class="prose">
