@@ -22,6 +22,7 @@ test "nothing in a first come, first served year is called misleading" {
   tab.click("Newest first")
   settle()
   expect tab.has_text(css("#office"), "Misleading")
+  expect read(tab, ".history tbody .stamp")[11] == "Misleading improvement"
 }
 
 test "the books balance, and a floor becomes a final wait when the last case closes" {

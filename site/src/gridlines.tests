@@ -1,0 +1,42 @@
+import test_tabs { BrowserTab, css, open_tab }
+
+with test_tabs
+
+fn open_office() -> BrowserTab {
+  tab = open_tab("/?year=oooonn#office")
+  tab.set_frame_rate(2)
+  tab
+}
+
+// Reads a height off a chart as a person would, by its gridlines for 0 and 60 days.
+fn days_at(tab: BrowserTab, chart: Str, y: F64) -> F64 {
+  labels = tab.texts(css("{chart} .gridline span"))
+  lines = tab.bounding_boxes(css("{chart} .gridline"))
+  sixty = lines[labels.find("60") else panic("there's no line at 60 days")]
+  (60.0 * (lines[0].y + 1.0 - y) / (lines[0].y - sixty.y)).round()
+}
+
+test "a bar and a measure's line stand at their heights on the grid" {
+  tab = open_office()
+  tab.click(css(".desk .readout.measure-open_age"))
+  expect days_at(tab, ".desk", tab.bounding_box(css(".desk .column:nth-child(89) .bar")).y) == 111.0
+  expect days_at(tab, ".desk", tab.bounding_box(css(".desk .level")).y + 1.0) == 86.0
+}
+
+test "April's label lies under April's bars" {
+  tab = open_office()
+  label = tab.bounding_box(css(".desk .month", text: "Apr"))
+  bars = tab.bounding_boxes(css(".desk .bar"))
+  expect bars.count(bar => bar.x < label.x) == 50
+  expect bars.count(bar => bar.x < label.x + label.width) == 81
+}
+
+test "the year's dots and arrows stand at their figures, over their months" {
+  tab = open_office()
+  dots = tab.bounding_boxes(css(".trend .line.measure-open_age .dot"))
+  expect dots.map(dot => days_at(tab, ".trend", dot.y + dot.height / 2.0))
+    == [7.0, 13.0, 24.0, 30.0, 56.0, 86.0]
+  expect dots[0].overlaps(tab.bounding_box(css(".trend .month", showing: "Mar")))
+  arrows = tab.bounding_boxes(css(".trend .line .floor"))
+  expect arrows.map(arrow => days_at(tab, ".trend", arrow.y + arrow.height)) == [85.0, 76.0, 14.0]
+}
