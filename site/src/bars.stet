@@ -33,12 +33,11 @@ pub fn bars_of(office: Office) -> List<Bar> {
 }
 
 // The run of bars that belongs to a month's applicants.
-pub data Span { key month: Month, first: Int, count: Int }
+pub data Span { key month: Month, count: Int }
 
 pub fn month_spans(office: Office) -> List<Span> {
   spans = Month.all.map(month => Span {
     month,
-    first: office.received.count(application => application.arrived < month.start()),
     count: office.received.count(application => month.has(application.arrived)),
   })
 

@@ -2,7 +2,6 @@
 
 pub const days_in_month = 30
 pub const months_in_year = 12
-pub const days_in_year = days_in_month * months_in_year
 
 pub table Month | label: Str {
   january       | "January"

@@ -1,5 +1,3 @@
-import ./year { all_year }
-
 fn misleading_months(plan: Plan) -> List<Month> {
   reports(plan).filter(report => report.verdict == :misleading).map(report => report.month)
 }
@@ -8,7 +6,7 @@ test "turning to the newest or the easiest after the surge improves only the hea
   surge = List.filled(6, Order.oldest)
   expect misleading_months(surge + [:newest, :newest]) == [:july, :august]
   expect misleading_months(surge + [:easiest, :easiest]) == [:july, :august]
-  expect misleading_months(all_year(:oldest)).is_empty()
+  expect misleading_months(surge + surge).is_empty()
 }
 
 test "each report is judged against the one before it" (plan: Plan) {

@@ -25,8 +25,8 @@ pub fn trend(before: Average?, after: Average?) -> Trend {
   claim if result == :rose { is_below(before, after) }
 
   (some(from), some(to)) = (before, after) else return :unknown
-  proof rounding_keeps_order(from, to)
-  proof rounding_keeps_order(to, from)
+  proof rounding_keeps_order(from, to)  // A rise that shows is a real one.
+  proof rounding_keeps_order(to, from)  // So is a fall.
   change = to.rounded() - from.rounded()
   if change < 0 { :fell } else if change > 0 { :rose } else { :level }
 }

@@ -44,8 +44,6 @@ fn read_post() -> List<Arrival> {
 
 pub fn last_day(plan: Plan) -> Int { plan.size * days_in_month }
 
-pub fn all_year(order: Order) -> Plan { List.filled(months_in_year, order) }
-
 // The office is run afresh from January and stopped on the day, so it holds nothing about the days
 // after. If the plan runs out sooner, it stops there.
 pub fn office_on(day: Int, plan: Plan) -> Office {

@@ -1,11 +1,11 @@
-import ./calendar { days_in_year }
+const first_come: Plan = List.filled(months_in_year, Order.oldest)
 
 test "the post has a word for every day of the year" {
   expect post.lines().map(line => line.words().list().size) == List.filled(12, 30)
 }
 
 test "only March, April and May bring more work than the clerk can do" {
-  received = office_on(days_in_year, all_year(:oldest)).received
+  received = office_on(Month.december.end(), first_come).received
   overloaded = Month.all.filter(month => {
     of_month = received.filter(application => month.start() <= application.arrived < month.end())
     of_month.sum(application => application.difficulty.days_of_work) > days_in_month
@@ -22,7 +22,7 @@ test "the office stops where its plan runs out" {
 
 test "the same applications come in under every plan" (plan: Plan) {
   day = last_day(plan)
-  expect office_on(day, plan).received == office_on(day, all_year(:oldest)).received
+  expect office_on(day, plan).received == office_on(day, first_come).received
 }
 
 test "a month's order changes nothing before that month" (plan: Plan, month: Month) {
