@@ -61,7 +61,7 @@
   border-top: 1px solid var(--line);
 }
 
-.dashboard { grid-area: dashboard }
+.dashboard { grid-area: dashboard; align-self: start }
 
 .measures {
   display: grid;
