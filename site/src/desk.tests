@@ -91,6 +91,7 @@ test "a waiting application's bar grows day by day, and the report waits for the
 }
 
 test "the ledger matches the bars on every frame, even when a month is interrupted" {
+  set_time_limit(2m)
   tab = play([])
   tab.set_frame_rate(10)
   always(

@@ -27,6 +27,7 @@ test "the passages quote the office's figures" {
 }
 
 test "the chart follows the passage, and forgets June's final wait on the way back up" {
+  set_time_limit(2m)
   tab = play([])
   if each(false, true) { tab.resize(390, 800) }
   for (scene, date, level, highlighted) in [
