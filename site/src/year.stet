@@ -9,7 +9,7 @@ data Arrival { day: Int, difficulty: Difficulty }
 
 // Each line is a month, and each word is a day. A letter is a simple, a routine or a tangled
 // application, and a dot is a day with none. The surge lasts from March to May.
-const post = """
+pub const post = """
   t s r . . s . . r s . . . s . t s . r . . s . . s r . . . .
   r s . t . s s . . r . . s . . . t r s . . s . . . r . s r .
   s t s . r s s . r t s . s r s . t s r . s s r t . s r s r .

@@ -1,0 +1,66 @@
+// Checks the rules' answers against the model's, for any plan and any day.
+import ./bars { bars_of }
+import ./calendar { Month }
+import ./lens { Lens, Measure }
+import ./model { Model }
+import ./office { Order }
+import ./report { reports }
+import ./scenes { story_plan }
+import ./year { Plan, office_on }
+
+fn model_of(plan: Plan) -> Model { Model(plan.map(order => order.name.first_bytes(1)).join("")) }
+
+fn audit_books(plan: Plan) {
+  (model, books) = (model_of(plan), reports(plan))
+  expect books.size == plan.size
+  for month, report in books {
+    (start, end) = (30 * month, 30 * month + 30)
+    expect (report.received, report.closed, report.open)
+      == (model.received(end).size, model.closed(end).size, model.open(end).size)
+    for (figures, day) in [(report.before, start), (report.after, end)] {
+      expect figures.headline?.rounded() == model.headline(day)
+      expect figures.open_age?.rounded() == model.open_age(day)
+    }
+
+    expect report.verdict.label == model.verdict(end)
+  }
+}
+
+fn audit_day(plan: Plan, model: Model, day: Int) {
+  office = office_on(day, plan)
+  bars = bars_of(office)
+  expect bars.map(bar => (bar.application.number, bar.days, bar.is_open))
+    == model.received(day).map(case => (case.number, case.waited(day), case.is_open(day)))
+
+  for month in Month.all {
+    expect Measure.all.map(measure => measure.read(office, month).in_words())
+      == model.figures(day, Int(month))
+    for (measure, counted) in [
+      (Measure.headline, model.just_closed(day)),
+      (Measure.open_age, model.open(day)),
+      (Measure.eventual, model.applicants(day, Int(month))),
+    ] {
+      lens = Lens { measure, month, side: :counted }
+      expect bars.filter(bar => lens.highlights(bar, day)).map(bar => bar.application.number)
+        == counted.map(case => case.number)
+    }
+  }
+}
+
+// A generated list is usually short, and would seldom get past the surge, so these take an array.
+test "any year's books agree with the model" (orders: [Order; 12]) { audit_books(orders[..]) }
+
+test "any day's bars, figures and highlights agree with the model" (
+  orders: [Order; 12],
+  month: Month,
+  days_short: u8,
+) {
+  plan: Plan = orders[..]
+  audit_day(plan, model_of(plan), 30 * Int(month) + 30 - Int(days_short) % 31)
+}
+
+test "every day of the story agrees with the model" {
+  model = model_of(story_plan)
+  audit_books(story_plan)
+  for day in 0..=300 { audit_day(story_plan, model, day) }
+}
