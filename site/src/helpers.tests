@@ -1,7 +1,8 @@
 import test_tabs { BrowserTab, css, open_tab, wait }
 import ./office { Order }
 
-// The page tests' figures were worked out by a separate model of the office, and not by this code.
+// The figures that the page tests spell out didn't come from the page's code. To work out new ones,
+// use model.tests.
 
 // Four months of first come, first served, and then two of the newest first.
 pub const lurch: List<Order> = [:oldest, :oldest, :oldest, :oldest, :newest, :newest]

@@ -1,0 +1,160 @@
+// Reads the page back against the model, in years that the other page tests don't play.
+import test_tabs { BrowserTab, css, open_tab, wait }
+import ./helpers { read }
+import ./model { Case, Model, spell }
+
+with test_tabs
+
+// Each is a link's code, which starts in March.
+const years: List<Text> = ["eeeeeeeeee", "nnnnnooeeo", "enoenoenoe", "oeonnoe", "ne"]
+
+const month_names: List<Text> = [
+  "January", "February", "March", "April", "May", "June", "July", "August", "September", "October",
+  "November", "December",
+]
+
+table order_name(letter: u8) -> Str {
+  'o'  => "Oldest first"
+  'n'  => "Newest first"
+  else => "Easiest first"
+}
+
+// Returns the page, the model of the same year, and the day that it has reached.
+fn open_year(code: Str) -> (BrowserTab, Model, Int) {
+  tab = open_tab("/?year={code}")
+  tab.set_frame_rate(2)
+  (tab, Model("oo{code}"), 60 + 30 * code.size)
+}
+
+fn ledger(model: Model, day: Int) -> Text {
+  "{model.received(day).size} received = {model.closed(day).size} closed + "
+    + "{model.open(day).size} still open"
+}
+
+test "between them, these years earn every verdict" {
+  verdicts = years.flat_map(code => {
+    model = Model("oo{code}")
+    List.filled_by(code.size + 2, month => model.verdict(30 * month + 30))
+  })
+
+  expect Set.of(verdicts).size == 9
+}
+
+test "the books and the year's chart agree with the model" {
+  code = each(years)
+  (tab, model, today) = open_year(code)
+  tab.click("Open the office’s books")
+
+  var rows = List<Text>(), flagged = List<Text>()
+  for month, letter in "oo{code}".bytes {
+    (name, end) = (month_names[month], 30 * month + 30)
+    counts = "{model.received(end).size} {model.closed(end).size} {model.open(end).size}"
+    figures = model.figures(end, month)[..2] + [model.eventual_wait(today, month)]
+    rows.push("{name} {order_name(letter)} {counts} {figures.join(" ")} {model.verdict(end)}")
+    if model.verdict(end) == "Misleading improvement" { flagged.push(name.first_bytes(3)) }
+
+    for index, measure in ["headline", "open_age", "eventual"] {
+      figure = figures[index]
+      shape = if figure.starts_with("at least") { ".floor" } else { ":not(.floor)" }
+      dots = tab.count(css(".trend .measure-{measure} .dot{shape}[data-tip='{name}: {figure}']"))
+      expect dots == if figure == "no one to count" { 0 } else { 1 }
+    }
+  }
+
+  expect read(tab, ".history tbody tr") == rows
+  expect read(tab, ".trend .month.flagged b") == flagged
+  expect read(tab, ".desk .stamp") == [model.verdict(today)]
+}
+
+test "every bar is drawn at its own place and height, and marked if it's open" {
+  set_time_limit(2m)
+  (tab, model, today) = open_year(each(years))
+  expect tab.count(css(".desk .bar")) == model.received(today).size
+  for case in model.received(today) {
+    state = if case.is_open(today) { ".open" } else { ":not(.open)" }
+    bar = css(".desk .column{state} .bar[x='{case.number}.13']")
+    expect tab.attribute(bar, "height") == "{case.waited(today)}"
+  }
+}
+
+fn outcome(case: Case, day: Int) -> Text {
+  days = spell(case.waited(day))
+  if case.is_open(day) { "Still waiting after {days}." } else { "Answered in {days}." }
+}
+
+test "pointing at where a bar is drawn tells of that bar" {
+  set_time_limit(2m)
+  (tab, model, today) = open_year("oeonnoe")
+  chart = css(".desk .inspector")
+  (left, bars) = (tab.bounding_box(chart).x, tab.bounding_boxes(css(".desk .bar")))
+  for case in model.received(today) {
+    if case.number % 11 != 0 and case.number != bars.size - 1 { continue }
+    bar = bars[case.number]
+    for share in [0.2, 0.8] {
+      tab.point_at(chart, bar.x - left + bar.width * share, 50.0)
+      expect tab.attribute(chart, "aria-valuenow") == "{case.number + 1}"
+      expect read(tab, ".desk .callout .outcome") == [outcome(case, today)]
+    }
+  }
+}
+
+test "the dashboard agrees with the model, whichever month is followed" {
+  set_time_limit(2m)
+  (tab, model, today) = open_year(each(years))
+  expect read(tab, ".desk .ledger") == [ledger(model, today)]
+  for month, name in month_names {
+    tab.type("Follow applicants from", name)
+    expect read(tab, ".desk .figure") == model.figures(today, month)
+  }
+}
+
+test "the four offices agree with the model, wherever the slider is" {
+  set_time_limit(2m)
+  (tab, yours, _) = open_year("enoenoenoe")
+  models = ["o", "n", "e"].map(letter => Model("oo{letter.repeat(10)}")) + [yours]
+  for month in 2..12 {
+    end = 30 * month + 30
+    tab.type("Month to compare", "{month}")
+    expect read(tab, ".rival .figure") == models.flat_map(model => model.figures(end, 3))
+    expect read(tab, ".rival .ledger") == models.map(model => ledger(model, end))
+  }
+}
+
+test "the notices agree with the model, and call a month finished only if it is" {
+  (tab, model, today) = open_year(each(years))
+  longest = model.open(today)[0]
+  unfinished = longest.arrived / 30
+  expect read(tab, ".boast") == [spell(model.headline(today))]
+  expect read(tab, ".notice dd") == [
+    "We answered {model.just_closed(today).size} people in the last 30 days. "
+      + "They had waited {spell(model.headline(today))} on average.",
+    "We have yet to answer {model.open(today).size} people. "
+      + "So far they have waited {spell(model.open_age(today))} on average, "
+      + "and the longest has waited {spell(longest.waited(today))}.",
+    "Everyone who applied in {month_names[unfinished - 1]} has an answer, "
+      + "after {model.eventual_wait(today, unfinished - 1)} on average. "
+      + "We haven’t finished with {month_names[unfinished]}, "
+      + "whose average will be {model.eventual_wait(today, unfinished)}.",
+  ]
+}
+
+test "each frame of a month shows the figures of the day that its bars have reached" {
+  set_time_limit(2m)
+  (tab, _, start) = open_year("nen")
+  model = Model("oonenn")
+  buried = model.open(start + 30)[0]
+  tab.set_frame_rate(10)
+  tab.click("Newest first")
+
+  var days = Set<Int>()
+  for _ in 0..15 {
+    height = tab.attribute(css(".desk .bar[x='{buried.number}.13']"), "height")?.to_int()
+    today = buried.arrived + (height else panic("the bar has no height"))
+    expect read(tab, ".desk .figure") == model.figures(today, 3)
+    expect read(tab, ".desk .ledger") == [ledger(model, today)]
+    days.add(today)
+    wait(100ms)
+  }
+
+  expect days.has(start) and days.has(start + 30) and days.size > 10
+}
