@@ -35,21 +35,39 @@ pub type Office {
   claim @received.size == @closed.size + @open.size
   // They are the very same applications, so nobody is lost, invented or counted twice.
   claim is_permutation(@received, @closed.map(case => case.application) + @open)
+  // An application's number is its place in the post, and the pile stays in that order.
+  claim every place in 0..@received.size { @received[place].number == place }
+  claim is_in_order(@open)
   // Nothing is dated in the future, and no wait is negative.
   claim @today >= 0
   claim every application in @open { 0 <= application.arrived <= @today }
   claim every case in @closed { 0 <= case.application.arrived < case.closed <= @today }
   claim if @desk is some(started) { 0 <= started.position < @open.size }
 
+spec fn is_in_order(pile: [Application]) -> Bool {
+  every later in 0..pile.size {
+    every earlier in 0..later { pile[earlier].number < pile[later].number }
+  }
+}
+
 pub fn Office.new() -> Office { Office {} }
 
 // How long an open application has waited so far.
 pub fn Office.age(self, application: Application) -> Int { @today - application.arrived }
 
+// The case that the clerk has begun and not yet finished.
+spec fn Office.in_hand(self) -> Application? { @open.get((try @desk).position) }
+
+// The case that had the clerk's latest day.
+spec fn Office.just_worked_on(self) -> Application? {
+  if @closed.last() is some(case) and case.closed == @today { case.application } else { @in_hand() }
+}
+
 pub fn Office.receive(edit self, difficulty: Difficulty) {
   claim @received
     == old @received + [Application { number: old @received.size, difficulty, arrived: @today }]
-  claim @today == old @today and @closed == old @closed
+  claim @open == old @open + @received[old @received.size..]
+  claim @today == old @today and @closed == old @closed and @in_hand() == old @in_hand()
 
   application = Application { number: @received.size, difficulty, arrived: @today }
   @received.push(application)
@@ -62,6 +80,15 @@ pub fn Office.work_a_day(edit self, order: Order) {
 
   // A case that has closed stays closed, on the same date.
   claim @closed.size >= old @closed.size and @closed[..old @closed.size] == old @closed
+
+  // The day goes to the case in hand, or else to the one that the order puts first.
+  claim if old @in_hand() is some(begun) {
+    @just_worked_on() == begun
+  } else if @just_worked_on() is some(taken) {
+    old @open.has(taken) and every other in old @open { goes_before(taken, other, order) }
+  } else {
+    old @open.is_empty()
+  }
 
   @today += 1
   if @open.is_empty() { return }
@@ -76,17 +103,23 @@ pub fn Office.work_a_day(edit self, order: Order) {
   }
 }
 
-// Returns a position in the pile. A tie goes to the application that came in first.
+// What each order means. A tie goes to the application that came in first.
+spec fn goes_before(one: Application, other: Application, order: Order) -> Bool {
+  lead = match order {
+    :oldest => other.arrived - one.arrived
+    :newest => one.arrived - other.arrived
+    :easiest => other.difficulty.days_of_work - one.difficulty.days_of_work
+  }
+
+  lead > 0 or (lead == 0 and one.number <= other.number)
+}
+
+// Returns a position in the pile.
 fn next_case(pile: [Application], order: Order) -> Int {
   require not pile.is_empty()
+  proved require is_in_order(pile)
   claim 0 <= result < pile.size
-  claim every other in pile {
-    match order {
-      :oldest => pile[result].arrived <= other.arrived
-      :newest => pile[result].arrived >= other.arrived
-      :easiest => pile[result].difficulty.days_of_work <= other.difficulty.days_of_work
-    }
-  }
+  claim every other in pile { goes_before(pile[result], other, order) }
 
   var best = 0
   for position, application in pile {

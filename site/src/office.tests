@@ -22,6 +22,14 @@ test "the clerk finishes the case in hand, and then follows the order" {
   expect closings(:easiest) == [(0, 5), (2, 4), (1, 7), (3, 7)]
 }
 
+test "a tie goes to whichever came in first, under every order" {
+  order = each(Order.all)
+  var office = Office()
+  for _ in 0..3 { office.receive(:simple) }
+  for _ in 0..3 { office.work_a_day(order) }
+  expect office.closed.map(case => case.application.number) == [0, 1, 2]
+}
+
 test "a case that's half done is still open" {
   office = busy_office()
   expect office.closed.is_empty()
