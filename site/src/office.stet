@@ -42,7 +42,25 @@ pub type Office {
   claim @today >= 0
   claim every application in @open { 0 <= application.arrived <= @today }
   claim every case in @closed { 0 <= case.application.arrived < case.closed <= @today }
-  claim if @desk is some(started) { 0 <= started.position < @open.size }
+  // A case closes after just its days of work, whatever the orders were meanwhile. Those begin when
+  // it has come in and the case before it has closed.
+  claim every turn in 0..@closed.size {
+    application = @closed[turn].application
+    @closed[turn].closed == @start_date(application, turn) + application.difficulty.days_of_work
+  }
+  // The case in hand has had every day since then, and the clerk never idles while anyone waits.
+  claim if @desk is some(started) {
+    0 <= started.position < @open.size
+      and 0 < started.days_worked < @open[started.position].difficulty.days_of_work
+      and @today == @start_date(@open[started.position], @closed.size) + started.days_worked
+  } else {
+    every application in @open { @start_date(application, @closed.size) == @today }
+  }
+
+// The soonest that the clerk could begin an application, after closing this many others.
+spec fn Office.start_date(self, application: Application, others: Int) -> Int {
+  max(application.arrived, @closed.get(others - 1)?.closed else 0)
+}
 
 spec fn is_in_order(pile: [Application]) -> Bool {
   every later in 0..pile.size {

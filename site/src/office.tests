@@ -30,6 +30,18 @@ test "a tie goes to whichever came in first, under every order" {
   expect office.closed.map(case => case.application.number) == [0, 1, 2]
 }
 
+test "a change of order neither interrupts a case nor adds to its days" (orders: [Order; 5]) {
+  var office = Office()
+  office.receive(:tangled)
+  for order in orders {
+    expect office.closed.is_empty()
+    office.work_a_day(order)
+    office.receive(:simple)
+  }
+
+  expect office.closed.map(case => (case.application.number, case.wait())) == [(0, 5)]
+}
+
 test "a case that's half done is still open" {
   office = busy_office()
   expect office.closed.is_empty()
