@@ -10,6 +10,17 @@ pub fn bars_of(office: Office) -> List<Bar> {
   claim result.size == office.received.size
   claim result.count(bar => bar.is_open) == office.open.size
 
+  // Each application has just one bar, at its own place. The chart draws a bar at its number, and
+  // the pointer finds it by its place.
+  claim result.map(bar => bar.application) == office.received
+  claim every place in 0..result.size { result[place].application.number == place }
+
+  // The open bars are those of the people still waiting, and each is as tall as their wait so far.
+  claim every bar in result { bar.is_open == office.open.has(bar.application) }
+  claim every bar in result {
+    if bar.is_open { bar.days == office.today - bar.application.arrived }
+  }
+
   // A bar is drawn as finished only if its case has closed, and then at its true height.
   claim every bar in result {
     bar.is_open or any case in office.closed {
@@ -29,7 +40,19 @@ pub fn bars_of(office: Office) -> List<Bar> {
     is_open: true,
   })
 
-  (closed + open).sorted_by(bar => bar.application.number)
+  spec unsorted = closed + open
+  prove unsorted.map(bar => bar.application)
+    == office.closed.map(case => case.application) + office.open
+  prove unsorted.count(bar => bar.is_open) == office.open.size
+
+  bars = (closed + open).sorted_by(bar => bar.application.number)
+
+  // These are the applications that were received, and there's only one way to put them in order.
+  spec owners = bars.map(bar => bar.application)
+  proof permutation_map(bars, unsorted, bar => bar.application)
+  prove is_permutation(owners, office.received)
+  proof permutation_sorted(owners, office.received, (a, b) => a.number < b.number)
+  bars
 }
 
 // The run of bars that belongs to a month's applicants.
