@@ -24,6 +24,12 @@ pub fn Month.end(self) -> Int { @start() + days_in_month }
 
 pub fn Month.has(self, day: Int) -> Bool { @start() <= day < @end() }
 
+// The measures and their claims share those three, so this says separately what they must give.
+pub proof fn months_have_30_days(month: Month, day: Int) {
+  claim month.start() == 30 * Int(month) and month.end() == 30 * (Int(month) + 1)
+  claim month.has(day) == (day >= 0 and day / 30 == Int(month))
+}
+
 pub fn Month.short_label(self) -> Str { @label.first_bytes(3) }
 
 pub fn last_full_month(day: Int) -> Month? { Month.all.last_where(month => month.end() <= day) }

@@ -2,7 +2,7 @@
 import ./calendar { Month }
 import ./measures { headline, open_age }
 import ./office { Office, Order }
-import ./verdict { Figures, Verdict, is_below, judge }
+import ./verdict { Figures, Verdict, is_below, judge, shows_below }
 import ./year { Plan, office_on }
 
 pub type Report {
@@ -20,14 +20,34 @@ pub type Report {
   claim if @verdict == :misleading {
     is_below(@after.headline, @before.headline) and is_below(@before.open_age, @after.open_age)
   }
+  claim (@verdict == :misleading)
+    == (shows_below(@after.headline, @before.headline)
+      and shows_below(@before.open_age, @after.open_age))
+  claim @verdict == judge(@before, @after)
+
+// Its counts and figures are the office's own, at the start and the end of its month.
+spec fn Report.is_true_of(self, plan: Plan) -> Bool {
+  (start, end) = (office_on(@month.start(), plan), office_on(@month.end(), plan))
+  (start.today, end.today) == (30 * Int(@month), 30 * Int(@month) + 30)
+    and plan.get(Int(@month)) == @order
+    and (@received, @closed, @open) == (end.received.size, end.closed.size, end.open.size)
+    and (@before.headline, @before.open_age) == (headline(start), open_age(start))
+    and (@after.headline, @after.open_age) == (headline(end), open_age(end))
+}
 
 // Returns a report for each month of the plan.
 pub fn reports(plan: Plan) -> List<Report> {
+  claim result.size == plan.size
+  claim every place in 0..result.size {
+    Int(result[place].month) == place and result[place].is_true_of(plan)
+  }
+
   Month.all[..plan.size].map(month => report_for(month, plan))
 }
 
 pub fn report_for(month: Month, plan: Plan) -> Report {
   require Int(month) < plan.size
+  claim result.month == month and result.is_true_of(plan)
 
   office = office_on(month.end(), plan)
   (before, after) = (figures_of(office_on(month.start(), plan)), figures_of(office))

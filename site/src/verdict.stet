@@ -65,6 +65,6 @@ pub spec fn is_below(low: Average?, high: Average?) -> Bool {
   low is some(a) and high is some(b) and is_less(a, b)
 }
 
-spec fn shows_below(low: Average?, high: Average?) -> Bool {
+pub spec fn shows_below(low: Average?, high: Average?) -> Bool {
   low is some(a) and high is some(b) and a.rounded() < b.rounded()
 }

@@ -47,6 +47,8 @@ pub fn last_day(plan: Plan) -> Int { plan.size * days_in_month }
 // The office is run afresh from January and stopped on the day, so it holds nothing about the days
 // after. If the plan runs out sooner, it stops there.
 pub fn office_on(day: Int, plan: Plan) -> Office {
+  claim result.today == max(0, min(day, 30 * plan.size))
+
   var office = Office(), next = 0
   for today in 0..min(day, last_day(plan)) {
     while arrivals.get(next) is some(arrival) and arrival.day == today {
