@@ -27,6 +27,10 @@ pub const post = """
 const arrivals = read_post()
 
 fn read_post() -> List<Arrival> {
+  claim every later in 0..result.size {
+    every earlier in 0..=later { 0 <= result[earlier].day <= result[later].day }
+  }
+
   var found = List<Arrival>()
   for day, word in post.words().list() {
     for letter in word.bytes {
@@ -48,16 +52,55 @@ pub fn last_day(plan: Plan) -> Int { plan.size * days_in_month }
 // after. If the plan runs out sooner, it stops there.
 pub fn office_on(day: Int, plan: Plan) -> Office {
   claim result.today == max(0, min(day, 30 * plan.size))
+  claim replay(result.today, plan) == result
+  claim has_its_post(result)
+  claim every application in result.received { application.arrived < result.today }
 
-  var office = Office(), next = 0
+  var office = Office()
   for today in 0..min(day, last_day(plan)) {
-    while arrivals.get(next) is some(arrival) and arrival.day == today {
-      office.receive(arrival.difficulty)
-      next += 1
-    }
+    invariant office.today == today and replay(today, plan) == office and has_its_post(office)
 
-    office.work_a_day(plan[today / days_in_month])
+    office = day_after(office, plan[today / days_in_month])
   }
 
   office
+}
+
+// The morning's post comes in, and then the clerk works.
+fn day_after(take office: Office, order: Order) -> Office {
+  claim result.today == old office.today + 1
+  claim if has_its_post(old office) { has_its_post(result) }
+  claim every application in result.received { application.arrived < result.today }
+
+  while arrivals.get(office.received.size) is some(arrival) and arrival.day == office.today {
+    invariant if has_its_post(old office) { has_its_post(office) }
+
+    office.receive(arrival.difficulty)
+  }
+
+  office.work_a_day(order)
+  office
+}
+
+// What it has received is just what was posted, and nothing from before today is still to come.
+spec fn has_its_post(office: Office) -> Bool {
+  if office.received.size > arrivals.size { return false }
+
+  every place in 0..arrivals.size {
+    arrival = arrivals[place]
+    if office.received.get(place) is some(application) {
+      application.arrived == arrival.day and application.difficulty == arrival.difficulty
+    } else {
+      arrival.day >= office.today
+    }
+  }
+}
+
+// Each day follows from the one before, under the order for its month.
+pub spec fn replay(day: Int, plan: Plan) -> Office? {
+  if day <= 0 { return Office() }
+
+  yesterday = try replay(day - 1, plan)
+  order = try plan.get((day - 1) / 30)
+  if day_after(yesterday, order) returns _ { day_after(yesterday, order) } else { none }
 }
