@@ -56,6 +56,19 @@ pub type Office {
   } else {
     every application in @open { @start_date(application, @closed.size) == @today }
   }
+  // Nothing rewrites the past, and that goes for a method that's added later too.
+  claim every method { @continues(old self) }
+
+// It has the earlier office's records, and whatever it has added is dated since then.
+pub spec fn Office.continues(self, earlier: Office) -> Bool {
+  earlier.today <= @today
+    and earlier.received.is_prefix_of(@received)
+    and earlier.closed.is_prefix_of(@closed)
+    and every place in earlier.received.size..@received.size {
+      @received[place].arrived >= earlier.today
+    }
+    and every turn in earlier.closed.size..@closed.size { @closed[turn].closed > earlier.today }
+}
 
 // The soonest that the clerk could begin an application, after closing this many others.
 spec fn Office.start_date(self, application: Application, others: Int) -> Int {

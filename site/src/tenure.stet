@@ -24,11 +24,15 @@ pub fn Tenure.has_begun(self) -> Bool { not @orders.is_empty() }
 pub fn Tenure.is_over(self) -> Bool { @next_month() is none }
 
 pub fn Tenure.run_a_month(edit self, order: Order) {
+  claim @plan() == if old @plan().size < 12 { old @plan() + [order] } else { old @plan() }
+
   if not @is_over() { @orders.push(order) }
 }
 
 // Keeps to the latest order for the rest of the year.
 pub fn Tenure.carry_on(edit self) {
+  claim (old @plan()).is_prefix_of(@plan())
+
   order = @orders.last() else return
   while not @is_over() { @run_a_month(order) }
 }

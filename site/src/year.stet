@@ -68,11 +68,12 @@ pub fn office_on(day: Int, plan: Plan) -> Office {
 
 // The morning's post comes in, and then the clerk works.
 fn day_after(take office: Office, order: Order) -> Office {
-  claim result.today == old office.today + 1
+  claim result.today == old office.today + 1 and result.continues(old office)
   claim if has_its_post(old office) { has_its_post(result) }
   claim every application in result.received { application.arrived < result.today }
 
   while arrivals.get(office.received.size) is some(arrival) and arrival.day == office.today {
+    invariant office.continues(old office)
     invariant if has_its_post(old office) { has_its_post(office) }
 
     office.receive(arrival.difficulty)
@@ -103,4 +104,33 @@ pub spec fn replay(day: Int, plan: Plan) -> Office? {
   yesterday = try replay(day - 1, plan)
   order = try plan.get((day - 1) / 30)
   if day_after(yesterday, order) returns _ { day_after(yesterday, order) } else { none }
+}
+
+// The two plans give the same orders on the days before this one.
+pub spec fn agree_before(day: Int, one: Plan, other: Plan) -> Bool {
+  every month in 0..12 {
+    if 30 * month < day { one.get(month) == other.get(month) }
+  }
+}
+
+// Each day is run afresh, but a later one carries on from an earlier one, even if the reader has
+// since chosen or changed the orders for months that hadn't begun.
+pub proof fn later_days_continue(day: Int, plan: Plan, later_day: Int, later_plan: Plan) {
+  require 0 <= day <= later_day, agree_before(day, plan, later_plan)
+  claim if replay(day, plan) is some(earlier) and replay(later_day, later_plan) is some(later) {
+    later.continues(earlier)
+  }
+
+  if later_day > day {
+    later_days_continue(day, plan, later_day - 1, later_plan)
+  } else {
+    same_past(day, plan, later_plan)
+  }
+}
+
+proof fn same_past(day: Int, one: Plan, other: Plan) {
+  require agree_before(day, one, other)
+  claim replay(day, one) == replay(day, other)
+
+  if day > 0 { same_past(day - 1, one, other) }
 }
