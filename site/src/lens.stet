@@ -61,8 +61,26 @@ pub fn reading_of(average: Average?) -> Reading {
   if average is some(found) { :days(found.rounded()) } else { :nobody }
 }
 
+// It's the average to the nearest day, where a half goes up, or else says that there's none.
+pub spec fn Reading.is_nearest_to(self, exact: Average?) -> Bool {
+  average = exact else return self == :nobody
+  self is :days(days)
+    and -average.cases <= 2 * (average.total_days - days * average.cases) < average.cases
+}
+
 pub fn Measure.read(self, office: Office, month: Month) -> Reading {
   claim if self == :eventual and applied_in(month, office.open) > 0 { result is not :days(_) }
+  claim match self {
+    :headline => result.is_nearest_to(headline(office))
+    :open_age => result.is_nearest_to(open_age(office))
+    :eventual => match eventual_wait(office, month) {
+      :too_early => result == :too_early
+      :nobody_applied => result == :nobody
+      :known(average) => result.is_nearest_to(average)
+      :at_least(so_far) =>
+        result is :at_least(days) and 0 <= so_far.total_days - days * so_far.cases < so_far.cases
+    }
+  }
 
   match self {
     :headline => reading_of(headline(office))

@@ -7,6 +7,12 @@ import ./report { Report }
 // The first two measures stand as they were at the month's end. The third is as the office knows it
 // today, since it goes on changing until the month's last case is closed.
 pub fn reading_in(report: Report, measure: Measure, office: Office) -> Reading {
+  claim match measure {
+    :headline => result.is_nearest_to(report.after.headline)
+    :open_age => result.is_nearest_to(report.after.open_age)
+    :eventual => result == Measure.eventual.read(office, report.month)
+  }
+
   match measure {
     :headline => reading_of(report.after.headline)
     :open_age => reading_of(report.after.open_age)
