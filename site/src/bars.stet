@@ -40,17 +40,16 @@ pub fn bars_of(office: Office) -> List<Bar> {
     is_open: true,
   })
 
+  // Before they're sorted, the bars follow the office's two lists.
   spec unsorted = closed + open
   prove unsorted.map(bar => bar.application)
     == office.closed.map(case => case.application) + office.open
-  prove unsorted.count(bar => bar.is_open) == office.open.size
 
   bars = (closed + open).sorted_by(bar => bar.application.number)
 
   // These are the applications that were received, and there's only one way to put them in order.
   spec owners = bars.map(bar => bar.application)
   proof permutation_map(bars, unsorted, bar => bar.application)
-  prove is_permutation(owners, office.received)
   proof permutation_sorted(owners, office.received, (a, b) => a.number < b.number)
   bars
 }

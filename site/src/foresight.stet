@@ -34,10 +34,7 @@ pub proof fn across_the_year(day: Int, plan: Plan, later_day: Int, later_plan: P
   claim stays_true(eventual_wait(earlier, month), eventual_wait(later, month))
   claim still_reads_true(Measure.eventual.read(earlier, month), Measure.eventual.read(later, month))
 
-  prove day <= 30 * plan.size by {
-    prove day == 0 or plan.get((day - 1) / 30) == later_plan.get((day - 1) / 30)
-  }
-
+  prove day <= 30 * plan.size  // So neither office stops short of its day.
   later_days_continue(day, plan, later_day, later_plan)
   across_any_time(earlier, later, month)
 }

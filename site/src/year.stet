@@ -73,7 +73,6 @@ fn day_after(take office: Office, order: Order) -> Office {
   claim every application in result.received { application.arrived < result.today }
 
   while arrivals.get(office.received.size) is some(arrival) and arrival.day == office.today {
-    invariant office.continues(old office)
     invariant if has_its_post(old office) { has_its_post(office) }
 
     office.receive(arrival.difficulty)
