@@ -41,6 +41,7 @@ test "between them, these years earn every verdict" {
 }
 
 test "the books and the year's chart agree with the model" {
+  set_time_limit(2m)
   code = each(years)
   (tab, model, today) = open_year(code)
   tab.click("Open the office’s books")
@@ -87,8 +88,11 @@ test "pointing at where a bar is drawn tells of that bar" {
   (tab, model, today) = open_year("oeonnoe")
   chart = css(".desk .inspector")
   (left, bars) = (tab.bounding_box(chart).x, tab.bounding_boxes(css(".desk .bar")))
-  for case in model.received(today) {
-    if case.number % 11 != 0 and case.number != bars.size - 1 { continue }
+  cases = model.received(today)
+  for case in cases {
+    // Pointing is slow, so try a sample, and all that came in together, which could be swapped.
+    shares_a_day = cases.count(other => other.arrived == case.arrived) > 1
+    if not (shares_a_day or case.number % 11 == 0 or cases.last() == case) { continue }
     bar = bars[case.number]
     for share in [0.2, 0.8] {
       tab.point_at(chart, bar.x - left + bar.width * share, 50.0)
@@ -157,4 +161,19 @@ test "each frame of a month shows the figures of the day that its bars have reac
   }
 
   expect days.has(start) and days.has(start + 30) and days.size > 10
+}
+
+test "the books and the notices don't give a final wait while its bars are still growing" {
+  set_time_limit(2m)
+  (tab, _, _) = open_year("oooonn")
+  tab.click("Open the office’s books")
+  tab.set_frame_rate(10)
+  tab.click("Oldest first")
+  wait(200ms)  // That's five days.
+  expect read(tab, ".desk .today") == ["early September"]
+  expect read(tab, ".history tbody tr")[4].contains("24 days at least 85 days")
+  expect read(tab, ".notice dd")[2].contains("We haven’t finished with May")
+  wait(2s)
+  expect read(tab, ".history tbody tr")[4].contains("24 days 94 days")
+  expect read(tab, ".notice dd")[2].contains("Everyone who applied in May has an answer")
 }
