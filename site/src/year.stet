@@ -69,6 +69,7 @@ pub fn office_on(day: Int, plan: Plan) -> Office {
 // The morning's post comes in, and then the clerk works.
 fn day_after(take office: Office, order: Order) -> Office {
   claim result.today == old office.today + 1 and result.continues(old office)
+  claim before Office.work_a_day(_, followed) { followed == order }
   claim if has_its_post(old office) { has_its_post(result) }
   claim every application in result.received { application.arrived < result.today }
 
