@@ -85,7 +85,7 @@ fn outcome(case: Case, day: Int) -> Text {
 
 test "pointing at where a bar is drawn tells of that bar" {
   set_time_limit(2m)
-  (tab, model, today) = open_year("oeonnoe")
+  (tab, model, today) = open_year(each("oeonnoe", "eee"))
   chart = css(".desk .inspector")
   (left, bars) = (tab.bounding_box(chart).x, tab.bounding_boxes(css(".desk .bar")))
   cases = model.received(today)
