@@ -13,22 +13,36 @@ It's written in Stet, and runs in the browser with no server. Stet's pages are e
 
 ## The rules that it keeps
 
-The proofs cover any arrivals and any orders, and not just the invented year. They say nothing of numbers too large for 64 bits.
+The proofs about an office cover any arrivals and any orders. Those about the year and its reports cover the invented arrivals, under any plan. All of them are about calls that return, so they say nothing of a panic or of numbers too large for 64 bits. None covers a view, or the state that feeds one.
 
 **Applications received always equal those closed plus those still open.**
-- Proved of every office, where they're also the very same applications (`office.stet`). Proved too of the counts in each monthly report, and of the number of bars and of open bars.
+- Proved of every office, where they're also the very same applications (`office.stet`).
+- Proved: each month of a plan has one report, whose three counts are the office's own at that month's end (`report.stet`).
+- Proved: each application has just one bar, at its own place. The open bars are those of the people still waiting, and each is as tall as that wait so far (`bars.stet`).
+- Proved: on any day, the office has received all of the year's earlier arrivals and no others (`year.stet`). Reading the arrivals from their text is only tested.
 
 **Unfinished cases are never treated as having a known final wait.**
-- Proved: the headline averages only closed cases, and a bar is marked finished only if its case has closed.
-- Proved: once a month is over, its eventual wait counts all of its applicants. It's "at least" while any of them is waiting, and known otherwise (`measures.stet`).
-- Proved: whatever the office does next, a known wait never changes and an "at least" is never undercut (`foresight.stet`).
-- Which days belong to which month is only tested, and so is rounding an "at least" down for the page.
+- Proved: the headline averages only closed cases, and a bar is marked finished only if its case has closed, and then at its true height.
+- Proved: once a month's 30 days are over, its eventual wait counts all of its applicants. It's "at least" while any of them is waiting, and known otherwise (`measures.stet`, `calendar.stet`).
+- Proved: an "at least" is rounded down for the page, and the other readings go to the nearest day (`lens.stet`, `series.stet`).
+- Proved: from any day to any later one, a known wait never changes and an "at least" is never undercut. That's true of the exact average and of the whole days that are shown, whatever orders come next (`foresight.stet`). It doesn't outlast undoing a month that had begun by the first day, since that makes a different year.
 
 **An improvement is called misleading only when the headline falls while the waiting cases grow older on average.**
 - Proved of the exact averages in every report. It's also proved that the verdict is given whenever the figures, rounded to whole days, show both changes (`verdict.stet`).
-- That a report compares the right two month ends is only tested.
+- Proved: the figures that a report compares are the office's own, at the start and the end of its month (`report.stet`).
+- "Better on both counts" is proved to be true when it's given. Otherwise, the choice among the other verdicts is only tested.
 
-All that the page draws and says is only tested: the figures, the highlighting, the charts' heights, the table, the notices, the animation and the links. The page tests' figures came from a separate model of the office, which isn't kept here. The story's figures are computed, but its sentences were written for this year's arrivals, so reread `passages.stet` if you change `year.stet`.
+**The clerk follows the reader's orders.**
+- Proved: each day is worked under its month's order (`year.stet`). A free clerk takes the case which that order puts first, and a tie goes to whichever came in first (`office.stet`).
+- Proved: a case closes after just its days of work, even if the order changes meanwhile, and the clerk never idles while anyone waits.
+
+### What's only tested
+
+All that the page draws and says is only tested: which office and day each part is given, the figures' wording, the highlighting, the charts' heights, finding the bar under a pointer, the table, the notices, the challenges, the animation and the links. No rule above relies on a check at run time.
+
+`model.tests` is a second office, which shares only the text of the arrivals with the real one, and has to stay that separate. `audit.tests` compares the books, bars, figures and highlighting with it for generated plans and days. `page_audit.tests` reads the page itself back against it, in years that between them earn every verdict, and frame by frame through a month.
+
+The story's figures are computed, but its sentences were written for this year's arrivals, so reread `passages.stet` if you change `year.stet`.
 
 ## Where the brief was silent
 
