@@ -1,5 +1,5 @@
-import test_tabs { css }
-import ./helpers { lurch, play, read }
+import test_tabs { css, wait }
+import ./helpers { lurch, play, read, settle }
 import ./measures { headline }
 import ./verdict
 
@@ -23,6 +23,18 @@ test "the reader's office is left blank for a month that it hasn't reached" with
   tab.type("Month to compare", "2")
   expect read(tab, ".rival .open-count")
     == ["9 still open", "12 still open", "4 still open", "4 still open"]
+}
+
+test "the reader's office has no final wait for April while its bars are growing" with test_tabs {
+  tab = play([:oldest])
+  tab.set_frame_rate(10)
+  tab.click("Same to year’s end")
+  wait(600ms)
+  expect read(tab, ".desk .figure")[2].starts_with("at least")
+  expect read(tab, ".yours .figure").is_empty()
+  tab.set_frame_rate(2)
+  settle()
+  expect read(tab, ".yours .figure") == ["63 days", "30 days", "35 days"]
 }
 
 test "what's said of each order is true wherever the slider is" {
