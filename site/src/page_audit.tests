@@ -177,3 +177,63 @@ test "the books and the notices don't give a final wait while its bars are still
   expect read(tab, ".history tbody tr")[4].contains("24 days 94 days")
   expect read(tab, ".notice dd")[2].contains("Everyone who applied in May has an answer")
 }
+
+table Button | label: Str {
+  oldest     | "Oldest first"
+  newest     | "Newest first"
+  easiest    | "Easiest first"
+  carry_on   | "Same to year’s end"
+  undo       | "Undo"
+  start_over | "Start over"
+}
+
+// A year's code after a button is pressed. It's unchanged if there's nothing for the button to do.
+fn code_after(code: Str, button: Button) -> Text {
+  all_but_last = code.first_bytes(max(code.size - 1, 0))
+  match button {
+    :oldest | :newest | :easiest => "{code}{button.name.first_bytes(1)}".first_bytes(10)
+    :carry_on => code + code[all_but_last.size..].repeat(10 - code.size)
+    :undo => all_but_last
+    :start_over => ""
+  }
+}
+
+// How many whole months the desk's bars have been through, going by its date.
+fn months_played(tab: BrowserTab) -> Int {
+  date = read(tab, ".desk .today")[0]
+  month = month_names.find_where(name => date.ends_with(name)) else panic("a date has a month")
+  if date.starts_with("end of") { month + 1 } else { month }
+}
+
+// The comparison has to be at the end of May.
+fn audit_months_played(tab: BrowserTab, code: Str) {
+  (model, months) = (Model("oo{code}"), months_played(tab))
+  today = 30 * months
+  expect read(tab, ".desk .verdict .kicker") == ["{month_names[months - 1]}’s report"]
+  expect read(tab, ".desk .stamp") == [model.verdict(today)]
+  expect tab.count(css(".trend .line.measure-eventual .dot")) == months
+  expect read(tab, ".history tbody tr > :nth-child(8)")
+    == List.filled_by(months, month => model.eventual_wait(today, month))
+  expect read(tab, ".yours .figure") == if today < 150 { [] } else { model.figures(150, 3) }
+  if not code.is_empty() { expect read(tab, ".boast") == [spell(model.headline(today))] }
+}
+
+test "whatever is pressed, each part that tells of the reader's office keeps pace with its bars" (
+  presses: [(Button, Bool); 5],
+) {
+  set_time_limit(2m)
+  var code = "ne"
+  (tab, _, _) = open_year(code)
+  tab.click("Open the office’s books")
+  tab.type("Month to compare", "4")
+  for (button, is_patient) in presses {
+    next = code_after(code, button)
+    expect tab.is_disabled(button.label) == (next == code)
+    if next != code { tab.click(button.label) }
+    code = next
+    audit_months_played(tab, code)
+    wait(if is_patient { 5s } else { 1s })
+    audit_months_played(tab, code)
+    if is_patient { expect months_played(tab) == 2 + code.size }
+  }
+}
