@@ -27,7 +27,7 @@ view Rivals() {
 
   live month = Month.all[@month_number]
   live rivals = Order.all.map(order => office_on(@month.end(), Tenure.keeping_to(order).plan()))
-  live yours = office_on(@month.end(), game.plan)
+  live yours = office_on(@month.end(), game.reported_plan)
   live scale = scale_for_all(@yours, @rivals)
 
   <label class="when">

@@ -1,25 +1,26 @@
 // The reader's own office, which several parts of the essay show.
 import router
-import ./calendar { last_full_month }
+import ./calendar { days_in_month }
 import ./office { Order }
 import ./playback { playback }
 import ./report
 import ./tenure { Tenure }
-import ./year { last_day, office_on }
+import ./year { Plan, last_day, office_on }
 
 pub var tenure = Tenure.from_code(router.query("year") else "")
 
-pub live plan = @tenure.plan()
+// The plan runs ahead of the bars while a month is playing, so views are given `reported_plan`.
+live plan = @tenure.plan()
 live shown = playback(@plan, last_day(@plan))
-live planned_reports = report.reports(@plan)
 
 pub live office = @shown.office
 pub live scale = @shown.scale
 
 // These change once a month has been played, and not on every frame.
-live reported_day = last_full_month(@office.today)?.end() else 0
-pub live reports = @planned_reports.filter(planned => planned.month.end() <= @reported_day)
-pub live reported_office = office_on(@reported_day, @plan)
+live months_played = @office.today / days_in_month
+pub live reported_plan: Plan = @plan[..@months_played]
+pub live reports = report.reports(@reported_plan)
+pub live reported_office = office_on(last_day(@reported_plan), @reported_plan)
 
 pub fn run_a_month(order: Order) { @tenure.run_a_month(order) }
 pub fn carry_on() { @tenure.carry_on() }
