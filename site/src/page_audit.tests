@@ -1,4 +1,5 @@
 // Reads the page back against the model, in years that the other page tests don't play.
+import random
 import test_tabs { BrowserTab, css, open_tab, wait }
 import ./helpers { read }
 import ./model { Case, Model, spell }
@@ -218,16 +219,17 @@ fn audit_months_played(tab: BrowserTab, code: Str) {
   if not code.is_empty() { expect read(tab, ".boast") == [spell(model.headline(today))] }
 }
 
-test "whatever is pressed, each part that tells of the reader's office keeps pace with its bars" (
-  presses: [(Button, Bool); 5],
-) {
+// A session takes seconds in a browser, so this draws a few from seeds, and takes no parameters.
+test "whatever is pressed, each part that tells of the reader's office keeps pace with its bars" {
   set_time_limit(2m)
-  var code = "ne"
+  var code = "ne", rng = random.new(each(1, 2, 3, 4))
+  var presses = Button.all[..] + Button.all
+  rng.shuffle(edit presses)
   (tab, _, _) = open_year(code)
   tab.click("Open the office’s books")
   tab.type("Month to compare", "4")
-  for (button, is_patient) in presses {
-    next = code_after(code, button)
+  for button in presses {
+    (next, is_patient) = (code_after(code, button), rng.below(3) == 0)
     expect tab.is_disabled(button.label) == (next == code)
     if next != code { tab.click(button.label) }
     code = next
