@@ -3,8 +3,8 @@ import ./helpers { play, read, settle }
 
 with test_tabs
 
-fn scroll_to(tab: BrowserTab, scene: Scene) {
-  tab.scroll_by(css(".stage"), 0.0, tab.bounding_box(css("#scene-{scene.name}")).y - 450.0)
+fn scroll_to(tab: BrowserTab, scene: Scene, from_top: F64 = 450.0) {
+  tab.scroll_by(css(".stage"), 0.0, tab.bounding_box(css("#scene-{scene.name}")).y - from_top)
   settle()
 }
 
@@ -42,4 +42,12 @@ test "the chart follows the passage, and forgets June's final wait on the way ba
     expect read(tab, ".stage .level") == [level]
     expect tab.count(css(".stage .highlighted")) == highlighted
   }
+}
+
+test "June has no final wait on the chart while its passage is at the top of the window" {
+  set_time_limit(2m)
+  tab = play([])
+  tab.resize(1366, 650)
+  scroll_to(tab, :unknown, from_top: 30.0)
+  expect read(tab, ".stage .level") == ["at least 76 days"]
 }
