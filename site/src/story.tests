@@ -1,4 +1,4 @@
-import test_tabs { BrowserTab, css }
+import test_tabs { BoundingBox, BrowserTab, becomes_true, css, open_blank_tab }
 import ./helpers { play, read, settle }
 
 with test_tabs
@@ -6,6 +6,15 @@ with test_tabs
 fn scroll_to(tab: BrowserTab, scene: Scene, from_top: F64 = 450.0) {
   tab.scroll_by(css(".stage"), 0.0, tab.bounding_box(css("#scene-{scene.name}")).y - from_top)
   settle()
+}
+
+// Opens the page without its animations, so that there's nothing to wait for between passages.
+fn open_still(width: Int, height: Int) -> BrowserTab {
+  tab = open_blank_tab()
+  tab.resize(width, height)
+  tab.set_reduced_motion(true)
+  tab.visit("/")
+  tab
 }
 
 test "the page opens on three waiting times for one office" {
@@ -50,4 +59,35 @@ test "June has no final wait on the chart while its passage is at the top of the
   tab.resize(1366, 650)
   scroll_to(tab, :unknown, from_top: 30.0)
   expect read(tab, ".stage .level") == ["at least 76 days"]
+}
+
+// A passage's words are out of sight above the window, or under a chart that's pinned over them.
+fn top_of_view(tab: BrowserTab, passage: BoundingBox) -> F64 {
+  stage = tab.bounding_box(css(".stage"))
+  if stage.x < passage.x + passage.width { stage.height } else { 0.0 }
+}
+
+test "in any window, a passage keeps the chart until its heading starts to go out of sight" {
+  set_time_limit(2m)
+  (width, height) = each((1920, 1080), (1366, 650), (844, 340), (820, 1180), (390, 750))
+  tab = open_still(width, height)
+  for scene in Scene.all[1..] {
+    passage = tab.bounding_box(css("#scene-{scene.name}"))
+    tab.scroll_by(css(".stage"), 0.0, passage.y - top_of_view(tab, passage))
+    expect tab.attribute(css(".passage.current"), "id") == "scene-{scene.name}"
+    expect read(tab, ".stage .today") == ["end of {scene.end_of.label}"]
+  }
+}
+
+test "Page Down stops at every passage's chart" {
+  set_time_limit(2m)
+  (width, height) = each((1920, 1080), (1366, 650))
+  tab = open_still(width, height)
+  for scene in Scene.all[1..] {
+    tab.press("pagedown")
+    expect becomes_true(
+      5s,
+      () => tab.attribute(css(".passage.current"), "id") == "scene-{scene.name}",
+    )
+  }
 }
