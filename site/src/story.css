@@ -19,12 +19,13 @@ header :global(h1) {
 
 .passages { grid-area: passages }
 
+/* This has to reach past story.stet's reading line, or the next passage would take the chart from
+   one that's wholly in view. It's also more than Page Down moves, so that skips none. */
 .passage {
-  min-height: 66svh;
+  min-height: 88svh;
   transition: opacity 0.3s;
 }
 
-.passage:last-child { min-height: 80svh }
 .passage:not(.current) { opacity: 0.5 }
 .passage :global(h2) { font-size: clamp(1.35rem, 2.4vw, 1.9rem) }
 
@@ -55,5 +56,5 @@ figcaption {
   .story header { min-height: 0; padding-block: 2rem 1.5rem }
   .stage { top: 0; gap: 0.3rem; margin-inline: -1rem; border-radius: 0; border-inline: 0 }
   .passages { padding-top: 6svh }
-  .passage, .passage:last-child { min-height: 52svh; padding-bottom: 3rem }
+  .passage { min-height: 52svh; padding-bottom: 3rem }
 }
