@@ -91,3 +91,7 @@ test "Page Down stops at every passage's chart" {
     )
   }
 }
+
+test "the story's bars can be seen on a phone that's on its side" {
+  expect open_still(667, 280).bounding_box(css(".stage .plot")).height >= 100.0
+}
