@@ -61,10 +61,12 @@ test "June has no final wait on the chart while its passage is at the top of the
   expect read(tab, ".stage .level") == ["at least 76 days"]
 }
 
-// A passage's words are out of sight above the window, or under a chart that's pinned over them.
-fn top_of_view(tab: BrowserTab, passage: BoundingBox) -> F64 {
+// Scrolls a passage to the top of the window, or to just below a chart that's pinned over it.
+fn bring_to_top(tab: BrowserTab, scene: Scene) {
   stage = tab.bounding_box(css(".stage"))
-  if stage.x < passage.x + passage.width { stage.height } else { 0.0 }
+  passage = tab.bounding_box(css("#scene-{scene.name}"))
+  covered = if stage.x < passage.x + passage.width { stage.height } else { 0.0 }
+  tab.scroll_by(css(".stage"), 0.0, passage.y - covered)
 }
 
 test "in any window, a passage keeps the chart until its heading starts to go out of sight" {
@@ -72,8 +74,7 @@ test "in any window, a passage keeps the chart until its heading starts to go ou
   (width, height) = each((1920, 1080), (1366, 650), (844, 340), (820, 1180), (390, 750))
   tab = open_still(width, height)
   for scene in Scene.all[1..] {
-    passage = tab.bounding_box(css("#scene-{scene.name}"))
-    tab.scroll_by(css(".stage"), 0.0, passage.y - top_of_view(tab, passage))
+    bring_to_top(tab, scene)
     expect tab.attribute(css(".passage.current"), "id") == "scene-{scene.name}"
     expect read(tab, ".stage .today") == ["end of {scene.end_of.label}"]
   }
@@ -94,4 +95,19 @@ test "Page Down stops at every passage's chart" {
 
 test "the story's bars can be seen on a phone that's on its side" {
   expect open_still(667, 280).bounding_box(css(".stage .plot")).height >= 100.0
+}
+
+test "in any small window, every passage's chart has room for its bars and is wholly in view" {
+  set_time_limit(2m)
+
+  // The last is a desktop at 400% zoom.
+  (width, height) = each((320, 568), (844, 340), (568, 260), (320, 256))
+  tab = open_still(width, height)
+  for scene in Scene.all[1..] {
+    bring_to_top(tab, scene)
+    (stage, caption) = (tab.bounding_box(css(".stage")), tab.bounding_box(css(".stage figcaption")))
+    expect tab.bounding_box(css(".stage .plot")).height >= 70.0
+    expect stage.y >= -1.0 and caption.y + caption.height <= F64(height)
+    expect not tab.overflows_horizontally(css(".story .readout, .story .prose"))
+  }
 }
