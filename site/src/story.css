@@ -58,3 +58,20 @@ figcaption {
   .passages { padding-top: 6svh }
   .passage { min-height: 52svh; padding-bottom: 3rem }
 }
+
+/* On a phone that's on its side, or far zoomed in, the words shrink to leave the bars room. */
+@media (height < 26rem) and (orientation: landscape) {
+  .story { --stage-height: 100svh; column-gap: 2.5vw }
+  .story :global(.quote) { white-space: normal }
+  header :global(h1) { font-size: min(2.5rem, 7.5vw) }
+  .passage { min-height: var(--stage-height); padding-bottom: 2rem }
+  .passage :global(h2) { font-size: min(1.35rem, 5vw) }
+  .prose { overflow-wrap: anywhere }
+
+  .stage { gap: 0.2rem; padding: 0.4rem 0.5rem }
+  .stage :global(.figure) { --size: min(1.4rem, 4vw); font-size: min(0.8rem, 2.9vw) }
+
+  figcaption, .today, .stage :global(.name), .stage :global(.ledger), .stage :global(.callout) {
+    font-size: min(0.7rem, 2.9vw);
+  }
+}
