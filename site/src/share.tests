@@ -34,3 +34,17 @@ test "running a month doesn't move the page, and going back to the story doesn't
   expect tab.is_visible("Who goes first in April?")
   expect tab.address() == "/?year=n"
 }
+
+test "running a month leaves the rest of the address alone, so it still opens at the office" {
+  tab = open_tab("/?lang=cy&year=ne#office")
+  tab.set_frame_rate(2)
+  tab.scroll_by(css(".desk"), 0.0, 120.0)
+  before = tab.bounding_box("Oldest first")
+  tab.click("Oldest first")
+  settle()
+  expect tab.address() == "/?year=neo&lang=cy#office"
+  expect tab.bounding_box("Oldest first") == before and tab.is_focused("Oldest first")
+
+  friend = open_tab(tab.address(), browser: "friend")
+  expect friend.bounding_box(css("#office")).y.abs() < 100.0
+}
