@@ -32,5 +32,9 @@ task keep_in_address {
   restart on @tenure, router.url
 
   code = @tenure.code()
-  if code != (router.query("year") else "") { router.replace("?year={code}") }
+  if code == (router.query("year") else "") { return }
+
+  section = router.fragment()
+  address: Href = if section.is_empty() { "?year={code}" } else { "?year={code}#{section}" }
+  router.replace(router.with_current_query(address))
 }
