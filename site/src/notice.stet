@@ -1,7 +1,7 @@
 // What a portal could tell its applicants, with each figure saying whom it's about.
 import ./calendar { Month }
 import ./lens { Measure, days_in_words, people, reading_of }
-import ./measures { eventual_wait, headline, open_age }
+import ./measures { applied_in, eventual_wait, headline, open_age }
 import ./office { Office }
 
 pub fn notice(measure: Measure, office: Office) -> Text {
@@ -26,13 +26,27 @@ fn about_open(office: Office) -> Text {
     + "and the longest has waited {days_in_words(longest)}."
 }
 
-// This tells of the first month that's unfinished, and the one before it. The latest finished month
-// would flatter an office that takes the newest first.
 fn about_months(office: Office) -> Text {
+  months_to_tell_of(office).filter_map(month => about_month(office, month)).join(" ")
+}
+
+// Returns the first month that's unfinished, and the one before it. The latest finished month
+// would flatter an office that takes the newest first.
+fn months_to_tell_of(office: Office) -> List<Month> {
+  // While anyone from a past month is waiting, the notice owns up to the earliest such month.
+  claim every month: Month {
+    if is_overdue(month, office) {
+      any told in result { is_overdue(told, office) and Int(told) <= Int(month) }
+    }
+  }
+
   unfinished =
     Month.all.find_where(month => eventual_wait(office, month) is not :known(_)) else Month.all.size
-  months = Month.all.filter(month => unfinished - 1 <= Int(month) <= unfinished)
-  months.filter_map(month => about_month(office, month)).join(" ")
+  Month.all.filter(month => unfinished - 1 <= Int(month) <= unfinished)
+}
+
+spec fn is_overdue(month: Month, office: Office) -> Bool {
+  month.end() <= office.today and applied_in(month, office.open) > 0
 }
 
 fn about_month(office: Office, month: Month) -> Text? {
