@@ -40,8 +40,9 @@ fn months_to_tell_of(office: Office) -> List<Month> {
     }
   }
 
-  unfinished =
-    Month.all.find_where(month => eventual_wait(office, month) is not :known(_)) else Month.all.size
+  unfinished = Month.all.find_where(
+    month => eventual_wait(office, month) is :at_least(_) | :too_early
+  ) else Month.all.size
   Month.all.filter(month => unfinished - 1 <= Int(month) <= unfinished)
 }
 
