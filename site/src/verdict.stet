@@ -46,6 +46,28 @@ pub fn judge(before: Figures, after: Figures) -> Verdict {
     is_below(after.headline, before.headline) and is_below(after.open_age, before.open_age)
   }
 
+  // No stamp says something that the figures beside it contradict.
+  spec is_down = shows_below(after.headline, before.headline)
+  spec is_up = shows_below(before.headline, after.headline)
+  spec has_both = before.headline is not none and after.headline is not none
+  spec is_level = has_both and not is_down and not is_up
+  spec is_older = shows_below(before.open_age, after.open_age)
+  spec is_younger = shows_below(after.open_age, before.open_age)
+  claim match result {
+    :misleading => is_down and is_older
+    :both_better => is_down and is_younger
+    :headline_better => is_down
+    :looks_worse => is_up and is_younger
+    :both_worse => is_up and is_older
+    :headline_worse => is_up
+    :quietly_older => is_level and is_older
+    :headline_level => is_level
+    :no_comparison => not has_both
+  }
+
+  // And none keeps quiet about a pile that has grown older.
+  claim if has_both and is_older { result is :misleading | :both_worse | :quietly_older }
+
   verdict_for(trend(before.headline, after.headline), trend(before.open_age, after.open_age))
 }
 
