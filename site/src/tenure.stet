@@ -32,12 +32,18 @@ pub fn Tenure.run_a_month(edit self, order: Order) {
 // Keeps to the latest order for the rest of the year.
 pub fn Tenure.carry_on(edit self) {
   claim (old @plan()).is_prefix_of(@plan())
+  claim @plan().size == if old @has_begun() { 12 } else { old @plan().size }
+  claim every place in old @orders.size..@orders.size { old @orders.last() == @orders[place] }
 
   order = @orders.last() else return
   while not @is_over() { @run_a_month(order) }
 }
 
-pub fn Tenure.undo_a_month(edit self) { _ = @orders.pop() }
+pub fn Tenure.undo_a_month(edit self) {
+  claim @orders.is_prefix_of(old @orders) and @orders.size == max(old @orders.size - 1, 0)
+
+  _ = @orders.pop()
+}
 
 // In a link, each month is the first letter of its order.
 pub fn Tenure.code(self) -> Text { @orders.map(order => order.name.first_bytes(1)).join("") }
