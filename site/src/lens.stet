@@ -103,6 +103,9 @@ pub fn Reading.level(self) -> Int? {
 }
 
 pub fn Reading.in_words(self) -> Text {
+  // A wait that isn't over never reads like one that is.
+  claim if self is :at_least(_) { result.starts_with("at least ") }
+
   match self {
     :days(days) => days_in_words(days)
     :at_least(days) => "at least {days_in_words(days)}"
