@@ -38,7 +38,8 @@ fn read_post() -> List<Arrival> {
         's' => found.push(Arrival { day, difficulty: :simple })
         'r' => found.push(Arrival { day, difficulty: :routine })
         't' => found.push(Arrival { day, difficulty: :tangled })
-        else => {}
+        '.' => {}
+        else => panic("the post has only difficulties and dots")
       }
     }
   }
