@@ -11,6 +11,13 @@ It's written in Stet, and runs in the browser with no server. Stet's pages are e
     stet prove
     stet release        # writes the site to site/dist
 
+## Questions for the owner
+
+1. **Should a fall of less than a day count as misleading?** Verdicts compare whole days. At `?year=onn`, May's headline goes from 3.2 to 2.8 days while the pile ages from 21 to 45, and the page says "Headline level, pile older". Exact averages would flag 422 more of the 88,572 reports that a reader can get, but the page would need decimals to show why.
+2. **Should the size of the pile count?** Verdicts look only at its average age. At `?year=ooneoo`, August is "Better on both counts" though the pile grows from 24 to 27.
+3. **Should "Start over" be undoable?** It erases the reader's year at once, and neither Undo nor Back restores it.
+4. **Will the page be served from a folder?** It's built for the top of a site. For a folder, set `base` in `site.Config`.
+
 ## The rules that it keeps
 
 The proofs about an office cover any arrivals and any orders. Those about the year and its reports cover the invented arrivals, under any plan. All of them are about calls that return, so they say nothing of a panic or of numbers too large for 64 bits. None covers a view, or the state that feeds one.
@@ -24,23 +31,24 @@ The proofs about an office cover any arrivals and any orders. Those about the ye
 **Unfinished cases are never treated as having a known final wait.**
 - Proved: the headline averages only closed cases, and a bar is marked finished only if its case has closed, and then at its true height.
 - Proved: once a month's 30 days are over, its eventual wait counts all of its applicants. It's "at least" while any of them is waiting, and known otherwise (`measures.stet`, `calendar.stet`).
-- Proved: an "at least" is rounded down for the page, and the other readings go to the nearest day (`lens.stet`, `series.stet`).
+- Proved: an "at least" is rounded down for the page, and the other readings go to the nearest day (`lens.stet`, `series.stet`). Put into words, it begins "at least". The large figures above each chart have their own wording, which is only tested.
 - Proved: from any day to any later one, a known wait never changes and an "at least" is never undercut. That's true of the exact average and of the whole days that are shown, whatever orders come next (`foresight.stet`). It doesn't outlast undoing a month that had begun by the first day, since that makes a different year.
 
 **An improvement is called misleading only when the headline falls while the waiting cases grow older on average.**
 - Proved of the exact averages in every report. It's also proved that the verdict is given whenever the figures, rounded to whole days, show both changes (`verdict.stet`).
 - Proved: the figures that a report compares are the office's own, at the start and the end of its month (`report.stet`).
-- "Better on both counts" is proved to be true when it's given. Otherwise, the choice among the other verdicts is only tested.
+- Proved: each of the other verdicts is true of those whole days. If there are two headlines to compare and the pile shows as older, the verdict says so. The words on each stamp are only tested.
 
 **The clerk follows the reader's orders.**
-- Proved: each day is worked under its month's order (`year.stet`). A free clerk takes the case which that order puts first, and a tie goes to whichever came in first (`office.stet`).
+- Proved: running a month adds its order, Undo drops just the last, and "Same to year's end" repeats the last until December (`tenure.stet`).
+- Proved: each day is worked under its month's order (`year.stet`). The prover adds that any code from the page's runtime has to keep to that too, but a day's work calls none. A free clerk takes the case which that order puts first, and a tie goes to whichever came in first (`office.stet`).
 - Proved: a case closes after just its days of work, even if the order changes meanwhile, and the clerk never idles while anyone waits.
 
 ### What's only tested
 
-All that the page draws and says is only tested: which office and day each part is given, the figures' wording, the highlighting, the charts' heights, finding the bar under a pointer, the table, the notices, the challenges, the animation and the links. No rule above relies on a check at run time.
+All that the page draws and says is only tested: which office and day each part is given, the figures' wording, the highlighting, the charts' heights, finding the bar under a pointer, the table, the notices, the challenges, the animation and the links. Of the notices, just one thing is proved: the months chosen for them include the earliest past month whose applicants are still waiting (`notice.stet`). No rule above relies on a check at run time.
 
-`model.tests` is a second office, which shares only the text of the arrivals with the real one, and has to stay that separate. `audit.tests` compares the books, bars, figures and highlighting with it for generated plans and days. `page_audit.tests` reads the page itself back against it, in years that between them earn every verdict, and frame by frame through a month.
+`model.tests` is a second office, which shares only the text of the arrivals with the real one, and has to stay that separate. `audit.tests` compares the books, bars, figures and highlighting with it for generated plans and days. `page_audit.tests` reads the page itself back against it, in years that between them earn every verdict, frame by frame through a month, and while the desk's buttons are pressed at random. `story.tests` goes through every passage, in windows from a desktop's down to one at 400% zoom.
 
 The story's figures are computed, but its sentences were written for this year's arrivals, so reread `passages.stet` if you change `year.stet`.
 
@@ -53,7 +61,7 @@ The story's figures are computed, but its sentences were written for this year's
 
 ## The code
 
-It's all in site/src. The rules are in `office`, `measures`, `average`, `verdict` and `report`, and `year` has the arrivals. Any day's picture comes from running the office from January to that day, so it holds nothing of what happens later. `game` has the reader's state, `playback` animates an office, and `app` lists the essay's parts in order.
+It's all in site/src. The rules are in `office`, `measures`, `average`, `verdict` and `report`, and `year` has the arrivals. Any day's picture comes from running the office from January to that day, so it holds nothing of what happens later. `game` has the reader's state, and reports only the months that the bars have played. `playback` animates an office, and `app` lists the essay's parts in order.
 
 The page uses Stet's look, icons, tabs, tooltips, toasts and data table. It leaves these:
 - Tooltips, on the bars. A bar can be two pixels wide, so one control over each chart finds the bar for a pointer, a finger or the keys.
