@@ -26,6 +26,7 @@ test "the reader's office is left blank for a month that it hasn't reached" with
 }
 
 test "the reader's office has no final wait for April while its bars are growing" with test_tabs {
+  set_time_limit(2m)
   tab = play([:oldest])
   tab.set_frame_rate(10)
   tab.click("Same to year’s end")
