@@ -11,13 +11,6 @@ It's written in Stet, and runs in the browser with no server. Stet's pages are e
     stet prove
     stet release        # writes the site to site/dist
 
-## Questions for the owner
-
-1. **Should a fall of less than a day count as misleading?** Verdicts compare whole days. At `?year=onn`, May's headline goes from 3.2 to 2.8 days while the pile ages from 21 to 45, and the page says "Headline level, pile older". Exact averages would flag 422 more of the 88,572 reports that a reader can get, but the page would need decimals to show why.
-2. **Should the size of the pile count?** Verdicts look only at its average age. At `?year=ooneoo`, August is "Better on both counts" though the pile grows from 24 to 27.
-3. **Should "Start over" be undoable?** It erases the reader's year at once, and neither Undo nor Back restores it.
-4. **Will the page be served from a folder?** It's built for the top of a site. For a folder, set `base` in `site.Config`.
-
 ## The rules that it keeps
 
 The proofs about an office cover any arrivals and any orders. Those about the year and its reports cover the invented arrivals, under any plan. All of them are about calls that return, so they say nothing of a panic or of numbers too large for 64 bits. None covers a view, or the state that feeds one.
@@ -56,8 +49,11 @@ The story's figures are computed, but its sentences were written for this year's
 
 - There's one clerk, who finishes a case before taking another. A tie goes to whichever came in first. Every month has 30 days.
 - The reader takes over on the first of March. The year stops at the end of December, and what's open then stays unknown.
-- A change too small to show in whole days isn't called misleading. Nor is a month that begins or ends with nobody waiting, since an empty pile has no age.
+- Verdicts compare whole days, so a change too small to show in them isn't counted, and "How this page counts" says so. A month that begins or ends with nobody waiting isn't called misleading, since an empty pile has no age.
+- The pile's size doesn't change a verdict, but each monthly report ends with it, as in "The pile grew from 24 to 27 cases." Those are the open cases at the end of the month before and of this one. The sentence is left out if both are zero.
 - A month's eventual wait is "too early to say" until that month is over, as a latecomer could still lower it.
+- Undo straight after "Start over" brings back the whole erased year, and any other Undo drops just the last month. Running a month or reloading forgets the erased year. Changing the measure or the month that's followed doesn't.
+- The page is served from the top of a site. For a folder, set `base` in `site.Config`.
 
 ## The code
 
