@@ -1,4 +1,4 @@
-import test_tabs { css, wait }
+import test_tabs { css, open_tab, wait }
 import ./helpers { lurch, play, read, settle }
 
 with test_tabs
@@ -119,4 +119,20 @@ test "with reduced motion, a month is over at once" {
   tab.set_reduced_motion(true)
   tab.click("Newest first")
   expect read(tab, ".desk .today") == ["end of March"]
+}
+
+test "the focus stays at the desk when a button makes itself unavailable" {
+  (code, label, next) = each(
+    ("ooooeennn", "Oldest first", "ooooeennno"),
+    ("ooooeenn", "Same to year’s end", "ooooeennnn"),
+    ("ooooeennn", "Start over", ""),
+    ("o", "Undo", ""),
+  )
+  tab = open_tab("/?year={code}")
+  tab.focus(label)
+  for _ in 0..2 {
+    tab.press("enter")
+    expect tab.address() == "/?year={next}"
+    expect tab.count(css(".controls :focus")) == 1
+  }
 }
