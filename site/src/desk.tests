@@ -1,4 +1,4 @@
-import test_tabs { css, open_tab, wait }
+import test_tabs { css, open_blank_tab, open_tab, wait }
 import ./helpers { lurch, play, read, settle }
 
 with test_tabs
@@ -134,5 +134,33 @@ test "the focus stays at the desk when a button makes itself unavailable" {
     tab.press("enter")
     expect tab.address() == "/?year={next}"
     expect tab.count(css(".controls :focus")) == 1
+  }
+}
+
+test "any control that's pressed until it's unavailable keeps the focus in sight and the page still" {
+  set_time_limit(2m)
+  tab = open_blank_tab()
+  if each(false, true) { tab.resize(390, 800) }
+  tab.set_reduced_motion(true)
+  tab.visit("/")
+  for words in read(tab, ".controls button") {
+    button = css(".controls button", text: words)
+    tab.visit("/?year=ooneoo#office")
+    tab.scroll_by(css(".controls"), 0.0, 150.0)
+    before = tab.bounding_box(css(".controls"))
+    tab.focus(button)
+    while not tab.is_disabled(button) {
+      tab.press("enter")
+      expect tab.count(css(".controls :focus-visible")) == 1
+    }
+
+    spent = (tab.address(), tab.screen())
+    for key in ["enter", "space"] {
+      tab.press(key)
+      expect (tab.address(), tab.screen()) == spent
+    }
+
+    expect tab.count(css(".controls :focus-visible")) == 1
+    expect tab.bounding_box(css(".controls")) == before
   }
 }
