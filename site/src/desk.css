@@ -17,6 +17,9 @@
 /* A heading that wrapped in September would move the buttons from under the pointer. */
 .controls h3 { font-size: clamp(1.1rem, 5vw, 1.3rem); white-space: nowrap }
 
+/* The look fades an unavailable button, and its focus ring would be too faint to find. */
+.controls [aria-disabled=true]:focus-visible { opacity: 0.6; outline-color: var(--ink) }
+
 .orders {
   display: grid;
   gap: 0.5rem;
@@ -42,7 +45,7 @@
 .order.latest-order { background: var(--ink); color: var(--sheet) }
 
 @media (hover: hover) {
-  .order:enabled:hover { box-shadow: 3px 3px 0 var(--soft-ink) }
+  .order:not([aria-disabled=true]):hover { box-shadow: 3px 3px 0 var(--soft-ink) }
 }
 
 .tools {
@@ -52,6 +55,7 @@
 }
 
 .tools button { padding-inline: 0.4rem }
+.tools [aria-disabled=true] { background: none }
 
 .latest { grid-area: latest }
 .goals { grid-area: goals }

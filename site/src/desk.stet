@@ -50,43 +50,50 @@ view Controls() {
       for order in Order.all { <OrderButton order={order}/> }
     </div>
     <div class="tools">
-      <button
+      <DeskButton
         class="ghost small"
-        disabled={not game.tenure.has_begun() or game.tenure.is_over()}
-        on.click={game.carry_on()}
+        is_available={game.tenure.has_begun() and not game.tenure.is_over()}
+        on.press={game.carry_on()}
       >
         <Icon name={icons.fast_forward}/>"Same to year’s end"
-      </button>
-      <button
+      </DeskButton>
+      <DeskButton
         class="ghost small"
-        disabled={not game.tenure.has_begun()}
-        on.click={game.undo_a_month()}
+        is_available={game.tenure.has_begun()}
+        on.press={game.undo_a_month()}
       >
         <Icon name={icons.undo_2}/>"Undo"
-      </button>
-      <button
+      </DeskButton>
+      <DeskButton
         class="ghost small"
-        disabled={not game.tenure.has_begun()}
-        on.click={game.start_over()}
+        is_available={game.tenure.has_begun()}
+        on.press={game.start_over()}
       >
         <Icon name={icons.rotate_ccw}/>"Start over"
-      </button>
+      </DeskButton>
     </div>
   </div>
 }
 
 view OrderButton(order: Order) {
-  <button
+  <DeskButton
     class="order"
     class.latest-order={game.tenure.orders.last() == order}
     aria-label={order.label}
     aria-describedby="about-{order.name}"
-    disabled={game.tenure.is_over()}
-    on.click={game.run_a_month(order)}
+    is_available={not game.tenure.is_over()}
+    on.press={game.run_a_month(order)}
   >
     <b>{order.label}</b>
     <small id="about-{order.name}">{pitch(order)}</small>
     <Icon name={icons.play}/>
+  </DeskButton>
+}
+
+// A press can make its own button unavailable, and one that's `disabled` would lose the focus.
+view DeskButton(is_available: Bool, on.press, children: view(), ...button) {
+  <button aria-disabled={not is_available} on.click={if is_available { on.press() }} ...>
+    children()
   </button>
 }
 
