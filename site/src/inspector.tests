@@ -1,4 +1,4 @@
-import test_tabs { css }
+import test_tabs { becomes_true, css, open_tab }
 import ./helpers { lurch, play, read, settle }
 
 with test_tabs
@@ -39,4 +39,20 @@ test "a tapped applicant stays, and goes if their month is undone" {
 
 test "the page opens on whoever has waited longest" {
   expect read(play([]), ".stage .callout b") == ["Dora Whitlock", "Still waiting after 111 days."]
+}
+
+test "Alt+Left and Ctrl+End go to the browser, and leave the same applicant picked" {
+  tab = open_tab("/?year=ooooeenn")
+  tab.set_frame_rate(2)
+  tab.focus(css(".desk .inspector"))
+  for key in ["home", "right", "right"] { tab.press(key) }
+  expect read(tab, ".desk .callout b")[0] == "Chen Haddad"
+  for key in ["alt+left", "ctrl+end"] {
+    tab.press(key)
+    expect read(tab, ".desk .callout b")[0] == "Chen Haddad"
+  }
+
+  expect becomes_true(5s, () => tab.bounding_box(css("footer")).y < 800.0)
+  tab.press("left")
+  expect read(tab, ".desk .callout b")[0] == "Ben Lindqvist"
 }
