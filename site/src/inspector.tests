@@ -56,3 +56,35 @@ test "Alt+Left and Ctrl+End go to the browser, and leave the same applicant pick
   tab.press("left")
   expect read(tab, ".desk .callout b")[0] == "Ben Lindqvist"
 }
+
+test "no chart answers a key that's pressed with Alt, Ctrl or Meta" {
+  set_time_limit(2m)
+  tab = open_tab("/?year=ooooeenn")
+  tab.set_frame_rate(2)
+  settle()
+  charts = List.filled_by(4, place => ".rival:nth-child({place + 1})") + [".stage", ".desk"]
+  expect tab.count(css(".pile")) == charts.size
+  for holder in charts {
+    chart = css("{holder} .inspector")
+    tab.focus(chart)
+    for key in ["home", "right", "shift+right"] { tab.press(key) }
+    for held in ["alt", "ctrl", "meta", "ctrl+shift"] {
+      for key in ["left", "right", "home", "end", "escape"] {
+        tab.press("{held}+{key}")
+        expect tab.attribute(chart, "aria-valuenow") == "3"
+      }
+    }
+  }
+}
+
+test "Up and Down on a chart scroll the essay" {
+  tab = open_tab("/#office")
+  tab.set_frame_rate(2)
+  chart = css(".desk .inspector")
+  tab.press_in(chart, "home")
+  (key, direction) = each(("up", 1.0), ("down", -1.0))
+  top = tab.bounding_box(chart).y
+  tab.press(key)
+  expect becomes_true(5s, () => (tab.bounding_box(chart).y - top) * direction > 0.0)
+  expect tab.attribute(chart, "aria-valuenow") == "1"
+}
