@@ -54,6 +54,7 @@ The story's figures are computed, but its sentences were written for this year's
 - A month's eventual wait is "too early to say" until that month is over, as a latecomer could still lower it.
 - Undo straight after "Start over" brings back the whole erased year, and any other Undo drops just the last month. Running a month or reloading forgets the erased year. Changing the measure or the month that's followed doesn't.
 - A button at the desk that's unavailable does nothing, but keeps the focus and can be reached by Tab. So a press never moves the focus or the page.
+- A chart leaves to the browser any key that's pressed with Alt, Ctrl or Meta. It leaves Up and Down too, so that they scroll the essay.
 - The page is served from the top of a site. For a folder, set `base` in `site.Config`.
 
 ## The code

@@ -13,6 +13,11 @@ pub view Inspector(bars: List<Bar>, scale: Scale, featured: Int?) {
     @picked = (event.x / event.width * scale.columns).floor().to_int()
   }
 
+  fn press(event: KeyEvent) {
+    if event.alt or event.ctrl or event.meta { return }  // Those are the browser's shortcuts.
+    if event.key == "Escape" { @picked = none } else { step(event) }
+  }
+
   fn step(event: KeyEvent) {
     last = max(bars.size - 1, 0)
     here = @shown?.application.number
@@ -42,7 +47,7 @@ pub view Inspector(bars: List<Bar>, scale: Scale, featured: Int?) {
     on.pointerleave={if not event.touch { @picked = none }}
     on.pointercancel={@picked = none}
     on.blur={@picked = none}
-    on.keydown={if event.key == "Escape" { @picked = none } else { step(event) }}
+    on.keydown={press(event)}
   >
     if @shown is some(bar) { <Callout bar={bar} scale={scale}/> }
   </div>
