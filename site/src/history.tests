@@ -1,4 +1,4 @@
-import test_tabs { css }
+import test_tabs { css, open_tab, role }
 import ./helpers { lurch, play, read, settle }
 
 with test_tabs
@@ -43,4 +43,19 @@ test "the books balance, and a floor becomes a final wait when the last case clo
   settle()
   expect read(tab, ".history tbody tr")[4]
     == "May Oldest first 101 71 30 34 days 24 days 94 days Worse on both counts"
+}
+
+test "a dot that covers another gives both of their figures, by name" {
+  tab = open_tab("/?year=ooneoo")
+  tab.set_frame_rate(2)
+  tab.hover(css(".trend .plot"))  // Scrolling hides a tip, so that's done first.
+  settle()
+  for (month, figures) in [
+    ("June", "Headline: 39 days Age of open cases: 47 days Eventual wait: 39 days"),
+    ("July", "Headline: 87 days Age of open cases: 33 days Eventual wait: at least 46 days"),
+    ("January", "Headline: 4 days Age of open cases: no one to count Eventual wait: 4 days"),
+  ] {
+    tab.hover(css(".trend .measure-eventual .dot[data-tip^={month}]"))
+    expect tab.texts(role(:tooltip)) == ["{month} {figures}"]
+  }
 }
