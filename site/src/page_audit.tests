@@ -55,11 +55,19 @@ test "the books and the year's chart agree with the model" {
     rows.push("{name} {order_name(letter)} {counts} {figures.join(" ")} {model.verdict(end)}")
     if model.verdict(end) == "Misleading improvement" { flagged.push(name.first_bytes(3)) }
 
+    // Whichever of a month's dots is on top, its tip has all three figures.
+    tip = "{name}\nHeadline: {figures[0]}\nAge of open cases: {figures[1]}"
+      + "\nEventual wait: {figures[2]}"
     for index, measure in ["headline", "open_age", "eventual"] {
       figure = figures[index]
       shape = if figure.starts_with("at least") { ".floor" } else { ":not(.floor)" }
-      dots = tab.count(css(".trend .measure-{measure} .dot{shape}[data-tip='{name}: {figure}']"))
-      expect dots == if figure == "no one to count" { 0 } else { 1 }
+      dot = css(".trend .measure-{measure} .dot{shape}[data-tip^={name}]")
+      if figure == "no one to count" {
+        expect tab.count(dot) == 0
+      } else {
+        expect tab.count(dot) == 1
+        expect tab.attribute(dot, "data-tip") == tip
+      }
     }
   }
 
