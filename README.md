@@ -25,6 +25,7 @@ The proofs about an office cover any arrivals and any orders. Those about the ye
 - Proved: the headline averages only closed cases, and a bar is marked finished only if its case has closed, and then at its true height.
 - Proved: once a month's 30 days are over, its eventual wait counts all of its applicants. It's "at least" while any of them is waiting, and known otherwise (`measures.stet`, `calendar.stet`).
 - Proved: an "at least" is rounded down for the page, and the other readings go to the nearest day (`lens.stet`, `series.stet`). Put into words, it begins "at least". The large figures above each chart have their own wording, which is only tested.
+- Proved: while any of a month's applicants is waiting, the line for their eventual wait in a dot's tip gives no figure without "at least" (`series.stet`). Joining the lines, and giving each dot its month's tip, are only tested.
 - Proved: from any day to any later one, a known wait never changes and an "at least" is never undercut. That's true of the exact average and of the whole days that are shown, whatever orders come next (`foresight.stet`). It doesn't outlast undoing a month that had begun by the first day, since that makes a different year.
 
 **An improvement is called misleading only when the headline falls while the waiting cases grow older on average.**
@@ -55,6 +56,7 @@ The story's figures are computed, but its sentences were written for this year's
 - Undo straight after "Start over" brings back the whole erased year, and any other Undo drops just the last month. Running a month or reloading forgets the erased year. Changing the measure or the month that's followed doesn't.
 - A button at the desk that's unavailable does nothing, but keeps the focus and can be reached by Tab. So a press never moves the focus or the page.
 - A chart leaves to the browser any key that's pressed with Alt, Ctrl or Meta. It leaves Up and Down too, so that they scroll the essay.
+- A month's dots on the year's chart can cover each other, so the tip of each gives the month and all three of its figures, named and worded as in the books.
 - The page is served from the top of a site. For a folder, set `base` in `site.Config`.
 
 ## The code

@@ -101,6 +101,9 @@ figure { margin: 0 }
 .aside { font: 0.9rem/1.5 var(--font-sans); color: var(--soft-ink) }
 .quote { color: var(--measure); white-space: nowrap }
 
+.tip { white-space: pre-line }
+.tip::first-line { font-weight: 700 }
+
 .chapter {
   display: grid;
   grid-template-columns: minmax(0, 1fr);

@@ -15,5 +15,5 @@ view Page() {
     <SmallPrint/>
   </main>
   <toasts.ToastList/>
-  <tooltips.Tooltips delay={0s}/>
+  <tooltips.Tooltips delay={0s} popup_class="tip"/>
 }

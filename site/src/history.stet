@@ -2,6 +2,7 @@
 import fields
 import extra/data_table { column }
 import ./game
+import ./lens { Measure }
 import ./report { Report }
 import ./series { reading_in }
 import ./office { Office }
@@ -55,9 +56,9 @@ const columns: List<data_table.Column> = [
   column("received", "Received", sortable: false, numeric: true),
   column("closed", "Closed", sortable: false, numeric: true),
   column("open", "Open", sortable: false, numeric: true),
-  column("headline", "Headline", sortable: false, numeric: true),
-  column("open_age", "Age of open cases", sortable: false, numeric: true),
-  column("eventual", "Eventual wait", sortable: false, numeric: true),
+  column("headline", Measure.headline.label, sortable: false, numeric: true),
+  column("open_age", Measure.open_age.label, sortable: false, numeric: true),
+  column("eventual", Measure.eventual.label, sortable: false, numeric: true),
   column("verdict", "Verdict", sortable: false),
 ]
 

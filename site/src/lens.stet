@@ -5,7 +5,12 @@ import ./calendar { Month }
 import ./measures { applied_in, eventual_wait, headline, is_recent, open_age }
 import ./office { Office }
 
-pub type Measure = headline | open_age | eventual
+// The label is its name in the books.
+pub table Measure | label: Str {
+  headline | "Headline"
+  open_age | "Age of open cases"
+  eventual | "Eventual wait"
+}
 
 pub table Side | label: Str {
   counted      | "Counted"

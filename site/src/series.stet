@@ -1,6 +1,7 @@
 // A measure through the year.
 import ./calendar { Month }
 import ./lens { Measure, Reading, reading_of }
+import ./measures { applied_in }
 import ./office { Office }
 import ./report { Report }
 
@@ -18,6 +19,21 @@ pub fn reading_in(report: Report, measure: Measure, office: Office) -> Reading {
     :open_age => reading_of(report.after.open_age)
     :eventual => measure.read(office, report.month)
   }
+}
+
+// A month's dots can cover each other, so they share one tip, with a line for each figure.
+pub fn tip_for(report: Report, office: Office) -> Text {
+  lines = Measure.all.map(measure => tip_line(report, measure, office))
+  "{report.month.label}\n{lines.join("\n")}"
+}
+
+fn tip_line(report: Report, measure: Measure, office: Office) -> Text {
+  // While any of the month's applicants is waiting, their wait never reads as final.
+  claim if measure == :eventual and applied_in(report.month, office.open) > 0 {
+    result.starts_with("Eventual wait: at least ") or result == "Eventual wait: too early to say"
+  }
+
+  "{measure.label}: {reading_in(report, measure, office).in_words()}"
 }
 
 pub data Point { key month: Month, reading: Reading }

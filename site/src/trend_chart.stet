@@ -4,13 +4,14 @@ import ./lens { Measure }
 import ./office { Office }
 import ./report { Report }
 import ./scale { Scale, scale_for }
-import ./series { Point, path_through, series }
+import ./series { Point, path_through, series, tip_for }
 import ./verdict_card { Stamp }
 
 pub view TrendChart(reports: List<Report>, office: Office) {
   live lines = Measure.all.map(measure => (measure, series(reports, measure, office)))
   live levels = @lines.flat_map(((_, points)) => points.filter_map(point => point.reading.level()))
   live scale = scale_for(months_in_year, @levels.max() else 0)
+  live tips = reports.map(report => tip_for(report, office))
 
   <figure class="trend">
     <Legend reports={reports}/>
@@ -26,7 +27,7 @@ pub view TrendChart(reports: List<Report>, office: Office) {
       </div>
       <Gridlines scale={@scale}/>
       for (measure, points) in @lines key measure {
-        <Line measure={measure} points={points} scale={@scale}/>
+        <Line measure={measure} points={points} tips={@tips} scale={@scale}/>
       }
     </div>
   </figure>
@@ -54,7 +55,7 @@ view MonthColumn(month: Month, report: Report?) {
   </div>
 }
 
-view Line(measure: Measure, points: List<Point>, scale: Scale) {
+view Line(measure: Measure, points: List<Point>, tips: List<Text>, scale: Scale) {
   <div class="line measure-{measure.name}">
     <svg
       viewBox="-0.5 {-scale.days} {scale.columns} {scale.days}"
@@ -70,7 +71,7 @@ view Line(measure: Measure, points: List<Point>, scale: Scale) {
         class.floor={point.reading is :at_least(_)}
         style.left="{scale.percent_to_middle(Int(point.month))}%"
         style.bottom="{scale.percent_up(days)}%"
-        data-tip="{point.month.label}: {point.reading.in_words()}"
+        data-tip={tips[Int(point.month)]}
       ></i>
     }
   </div>
