@@ -57,6 +57,12 @@ test "a falling headline is called misleading only while the pile grows older" {
   expect read(fair, ".desk .stamp") == ["Better on both counts"]
 }
 
+test "a change too small to show in whole days isn't counted, and the page says so" {
+  tab = open_tab("/?year=onn")  // May's headline goes from 3.2 to 2.8 days.
+  expect read(tab, ".desk .stamp") == ["Headline level, pile older"]
+  expect tab.has_text(css("footer"), "A change too small to show in whole days isn’t counted.")
+}
+
 test "a month can be undone and run another way" {
   tab = play([:newest])
   expect read(tab, ".desk .ledger") == ["50 received = 38 closed + 12 still open"]

@@ -24,7 +24,8 @@ pub view SmallPrint() {
       <p>
         <b>"“Misleading” means one thing. "</b>
         "From one month’s end to the next, the headline fell while the open cases grew older on "
-        "average. That’s a verdict on the figure, and not on anyone’s motives."
+        "average. A change too small to show in whole days isn’t counted. The verdict is on the "
+        "figure, and not on anyone’s motives."
       </p>
     </div>
   </footer>
