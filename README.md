@@ -18,6 +18,7 @@ The proofs about an office cover any arrivals and any orders. Those about the ye
 **Applications received always equal those closed plus those still open.**
 - Proved of every office, where they're also the very same applications (`office.stet`).
 - Proved: each month of a plan has one report, whose three counts are the office's own at that month's end (`report.stet`).
+- Proved: the pile that a report starts from is the office's own too, and is the one that the report before it ended with. The sentence about it is left out just when both counts are zero, and says "grew" just when the second is larger (`commentary.stet`). Its other words and its printed numbers are only tested.
 - Proved: each application has just one bar, at its own place. The open bars are those of the people still waiting, and each is as tall as that wait so far (`bars.stet`).
 - Proved: on any day, the office has received all of the year's earlier arrivals and no others (`year.stet`). Reading the arrivals from their text is only tested.
 
@@ -51,7 +52,7 @@ The story's figures are computed, but its sentences were written for this year's
 - There's one clerk, who finishes a case before taking another. A tie goes to whichever came in first. Every month has 30 days.
 - The reader takes over on the first of March. The year stops at the end of December, and what's open then stays unknown.
 - Verdicts compare whole days, so a change too small to show in them isn't counted, and "How this page counts" says so. A month that begins or ends with nobody waiting isn't called misleading, since an empty pile has no age.
-- The pile's size doesn't change a verdict, but each monthly report ends with it, as in "The pile grew from 24 to 27 cases." Those are the open cases at the end of the month before and of this one. The sentence is left out if both are zero.
+- The pile's size doesn't change a verdict, but each monthly report ends with it, as in "The pile grew from 24 to 27 cases." Those are the open cases at the end of the month before and of this one. The sentence is left out if both are zero, and a pile of one is "1 case".
 - A month's eventual wait is "too early to say" until that month is over, as a latecomer could still lower it.
 - Undo straight after "Start over" brings back the whole erased year, and any other Undo drops just the last month. Running a month or reloading forgets the erased year. Changing the measure or the month that's followed doesn't.
 - A button at the desk that's unavailable does nothing, but keeps the focus and can be reached by Tab. So a press never moves the focus or the page.

@@ -1,6 +1,7 @@
 // Checks the rules' answers against the model's, for any plan and any day.
 import ./bars { bars_of }
 import ./calendar { Month }
+import ./commentary { pile_sentence }
 import ./lens { Lens, Measure }
 import ./model { Model }
 import ./office { Order }
@@ -23,6 +24,8 @@ fn audit_books(plan: Plan) {
     }
 
     expect report.verdict.label == model.verdict(end)
+    expect (pile_sentence(report.open_before, report.open) else "Nobody is waiting.")
+      == model.last_words(end)
   }
 }
 

@@ -18,3 +18,15 @@ fn sentence(subject: Str, before: Average?, after: Average?) -> Text? {
     else => "{subject} stayed at {now}."
   }
 }
+
+// How the number of open cases changed.
+pub fn pile_sentence(before: Int, after: Int) -> Text? {
+  claim (result is none) == (before == 0 and after == 0)
+  claim if result is some(words) { words.starts_with("The pile grew ") == (after > before) }
+
+  if before == 0 and after == 0 { return none }
+
+  now = after.with_noun("case", "cases")
+  if after == before { return "The pile stayed at {now}." }
+  "The pile {if after > before { "grew" } else { "shrank" }} from {before} to {now}."
+}

@@ -15,3 +15,11 @@ test "it says how each figure moved" {
 test "a figure that counts nobody isn't given as zero" {
   expect commentary(figures(9, 4), figures(none, none)) == "No case was closed. Nobody is waiting."
 }
+
+test "it says how the pile's size changed, unless there was no pile" {
+  expect pile_sentence(24, 27) == "The pile grew from 24 to 27 cases."
+  expect pile_sentence(16, 16) == "The pile stayed at 16 cases."
+  expect pile_sentence(4, 1) == "The pile shrank from 4 to 1 case."
+  expect pile_sentence(1, 0) == "The pile shrank from 1 to 0 cases."
+  expect pile_sentence(0, 0) is none
+}

@@ -50,7 +50,7 @@ test "a falling headline is called misleading only while the pile grows older" {
   tab = play(lurch[..5])
   expect read(tab, ".desk .stamp") == ["Misleading improvement"]
   expect read(tab, ".desk .commentary") == [
-    "The headline fell from 48 to 8 days. The average age of the waiting cases rose from 30 to 56 days.",
+    "The headline fell from 48 to 8 days. The average age of the waiting cases rose from 30 to 56 days. The pile grew from 28 to 30 cases.",
   ]
 
   fair = play(List.filled(10, Order.oldest))
@@ -61,6 +61,19 @@ test "a change too small to show in whole days isn't counted, and the page says 
   tab = open_tab("/?year=onn")  // May's headline goes from 3.2 to 2.8 days.
   expect read(tab, ".desk .stamp") == ["Headline level, pile older"]
   expect tab.has_text(css("footer"), "A change too small to show in whole days isn’t counted.")
+}
+
+test "a report ends with the pile's size, which doesn't change its stamp" {
+  (code, stamp, ending) = each(
+    ("ooneoo", "Better on both counts", " days. The pile grew from 24 to 27 cases."),
+    ("ooooe", "Misleading improvement", " days. The pile shrank from 28 to 18 cases."),
+    ("n", "Headline level", " days. The pile grew from 0 to 12 cases."),
+    ("nee", "Worse on both counts", " days. The pile stayed at 16 cases."),
+    ("", "Headline down", "The headline fell from 4 to 3 days. Nobody is waiting."),
+  )
+  tab = open_tab("/?year={code}")
+  expect read(tab, ".desk .stamp") == [stamp]
+  expect read(tab, ".desk .commentary")[0].ends_with(ending)
 }
 
 test "a month can be undone and run another way" {

@@ -124,6 +124,15 @@ pub fn Model.verdict(self, day: Int) -> Text {
 
 fn change(from: Int?, to: Int?) -> Int? { (try to) - (try from) }
 
+// How the report on the month that ends on this day should end.
+pub fn Model.last_words(self, day: Int) -> Text {
+  (was, now) = (@open(day - 30).size, @open(day).size)
+  cases = if now == 1 { "1 case" } else { "{now} cases" }
+  if now > was { return "The pile grew from {was} to {cases}." }
+  if now < was { return "The pile shrank from {was} to {cases}." }
+  if now > 0 { "The pile stayed at {cases}." } else { "Nobody is waiting." }
+}
+
 // January begins "t s r . . s", and these dates were worked out by hand.
 test "the model's first week" {
   first_week = ["o", "n", "e"].map(plan => Model(plan).received(7).filter_map(case => case.closed))

@@ -74,6 +74,7 @@ test "the books and the year's chart agree with the model" {
   expect read(tab, ".history tbody tr") == rows
   expect read(tab, ".trend .month.flagged b") == flagged
   expect read(tab, ".desk .stamp") == [model.verdict(today)]
+  expect read(tab, ".desk .commentary")[0].ends_with(model.last_words(today))
 }
 
 test "every bar is drawn at its own place and height, and marked if it's open" {
@@ -220,6 +221,7 @@ fn audit_months_played(tab: BrowserTab, code: Str) {
   today = 30 * months
   expect read(tab, ".desk .verdict .kicker") == ["{month_names[months - 1]}’s report"]
   expect read(tab, ".desk .stamp") == [model.verdict(today)]
+  expect read(tab, ".desk .commentary")[0].ends_with(model.last_words(today))
   expect tab.count(css(".trend .line.measure-eventual .dot")) == months
   expect read(tab, ".history tbody tr > :nth-child(8)")
     == List.filled_by(months, month => model.eventual_wait(today, month))

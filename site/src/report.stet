@@ -12,6 +12,8 @@ pub type Report {
   pub readonly received: Int,
   pub readonly closed: Int,
   pub readonly open: Int,
+  // How many were open at the end of the month before.
+  pub readonly open_before: Int,
   pub readonly before: Figures,
   pub readonly after: Figures,
   pub readonly verdict: Verdict,
@@ -31,6 +33,7 @@ spec fn Report.is_true_of(self, plan: Plan) -> Bool {
   (start.today, end.today) == (30 * Int(@month), 30 * Int(@month) + 30)
     and plan.get(Int(@month)) == @order
     and (@received, @closed, @open) == (end.received.size, end.closed.size, end.open.size)
+    and @open_before == start.open.size
     and (@before.headline, @before.open_age) == (headline(start), open_age(start))
     and (@after.headline, @after.open_age) == (headline(end), open_age(end))
 }
@@ -42,6 +45,9 @@ pub fn reports(plan: Plan) -> List<Report> {
     Int(result[place].month) == place and result[place].is_true_of(plan)
   }
 
+  // Each report takes up the pile where the one before it left off.
+  claim every place in 1..result.size { result[place].open_before == result[place - 1].open }
+
   Month.all[..plan.size].map(month => report_for(month, plan))
 }
 
@@ -49,14 +55,15 @@ pub fn report_for(month: Month, plan: Plan) -> Report {
   require Int(month) < plan.size
   claim result.month == month and result.is_true_of(plan)
 
-  office = office_on(month.end(), plan)
-  (before, after) = (figures_of(office_on(month.start(), plan)), figures_of(office))
+  (earlier, office) = (office_on(month.start(), plan), office_on(month.end(), plan))
+  (before, after) = (figures_of(earlier), figures_of(office))
   Report {
     month,
     order: plan[Int(month)],
     received: office.received.size,
     closed: office.closed.size,
     open: office.open.size,
+    open_before: earlier.open.size,
     before,
     after,
     verdict: judge(before, after),

@@ -29,6 +29,8 @@ test "the passages quote the office's figures" {
   expect read(tab, "#scene-headline .quote") == ["48 days"]
   expect read(tab, "#scene-quick_fix .quote") == ["5 days"]
   expect read(tab, "#scene-left_out .stamp") == ["Misleading improvement"]
+  expect read(tab, "#scene-left_out .commentary")[0]
+    .ends_with(" The pile grew from 28 to 30 cases.")
   expect read(tab, "#scene-open_age .quote") == ["86 days", "30 days"]
   expect read(tab, "#scene-known .quote") == ["35 days"]
   expect read(tab, "#scene-unknown .quote") == ["at least 76 days"]

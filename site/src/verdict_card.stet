@@ -1,11 +1,14 @@
-import ./commentary { commentary }
+import ./commentary { commentary, pile_sentence }
 import ./report { Report }
 
 pub view VerdictCard(report: Report) {
   <div class="verdict">
     <p class="kicker">"{report.month.label}’s report"</p>
     <Stamp report={report}/>
-    <p class="commentary">{commentary(report.before, report.after)}</p>
+    <p class="commentary">
+      {commentary(report.before, report.after)}
+      if pile_sentence(report.open_before, report.open) is some(sentence) { " {sentence}" }
+    </p>
   </div>
 }
 
