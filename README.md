@@ -35,7 +35,8 @@ The proofs about an office cover any arrivals and any orders. Those about the ye
 - Proved: each of the other verdicts is true of those whole days. If there are two headlines to compare and the pile shows as older, the verdict says so. The words on each stamp are only tested.
 
 **The clerk follows the reader's orders.**
-- Proved: running a month adds its order, Undo drops just the last, and "Same to year's end" repeats the last until December (`tenure.stet`).
+- Proved: running a month adds its order, and "Same to year's end" repeats the last until December (`tenure.stet`).
+- Proved: "Start over" erases every order, and Undo straight after it gives back exactly that year. While the year has any orders, Undo drops just the last. That a reload forgets the erased year, and changing the measure doesn't, is only tested.
 - Proved: each day is worked under its month's order (`year.stet`). The prover adds that any code from the page's runtime has to keep to that too, but a day's work calls none. A free clerk takes the case which that order puts first, and a tie goes to whichever came in first (`office.stet`).
 - Proved: a case closes after just its days of work, even if the order changes meanwhile, and the clerk never idles while anyone waits.
 

@@ -57,11 +57,7 @@ view Controls() {
       >
         <Icon name={icons.fast_forward}/>"Same to year’s end"
       </DeskButton>
-      <DeskButton
-        class="ghost small"
-        is_available={game.tenure.has_begun()}
-        on.press={game.undo_a_month()}
-      >
+      <DeskButton class="ghost small" is_available={game.tenure.can_undo()} on.press={game.undo()}>
         <Icon name={icons.undo_2}/>"Undo"
       </DeskButton>
       <DeskButton

@@ -97,6 +97,46 @@ test "the year ends in December with cases still open, and can be started over" 
   expect tab.is_visible("Who goes first in March?")
 }
 
+test "Undo straight after starting over brings back the year, and then drops a month at a time" {
+  set_time_limit(2m)
+  tab = open_tab("/?year=ooneoo")
+  tab.set_frame_rate(2)
+  tab.click("Open the office’s books")
+  parts = ".desk .verdict, .checklist, .history tbody, .yours, #portal"
+  before = read(tab, parts)
+  tab.press_in("Start over", "enter")
+  tab.press("enter")
+  tab.press_in("Same to year’s end", "enter")
+  expect read(tab, ".desk .today") == ["end of February"]
+
+  tab.type("Follow applicants from", "May")
+  tab.click(css(".desk .readout.measure-open_age"))
+  tab.click("Undo")
+  settle()
+  expect tab.address() == "/?year=ooneoo"
+  expect read(tab, ".desk .ledger") == ["143 received = 116 closed + 27 still open"]
+  expect tab.count(css(".checklist .done")) == 3
+  expect read(tab, parts) == before
+
+  tab.click("Undo")
+  expect tab.address() == "/?year=ooneo"
+}
+
+test "running a month or reloading forgets the erased year" {
+  tab = open_tab("/?year=ooneoo")
+  tab.set_frame_rate(2)
+  tab.click("Start over")
+  if each(false, true) {
+    tab.reload()
+  } else {
+    tab.click("Newest first")
+    tab.click("Undo")
+  }
+
+  expect read(tab, ".desk .today") == ["end of February"]
+  expect tab.is_disabled("Undo")
+}
+
 test "a waiting application's bar grows day by day, and the report waits for the month's end" {
   tab = play(lurch[..5])
   tab.set_frame_rate(20)

@@ -24,8 +24,8 @@ pub live reported_office = office_on(last_day(@reported_plan), @reported_plan)
 
 pub fn run_a_month(order: Order) { @tenure.run_a_month(order) }
 pub fn carry_on() { @tenure.carry_on() }
-pub fn undo_a_month() { @tenure.undo_a_month() }
-pub fn start_over() { @tenure = Tenure() }
+pub fn undo() { @tenure.undo() }
+pub fn start_over() { @tenure.start_over() }
 
 // The address follows the year, and not the other way round, so Back never undoes a month.
 task keep_in_address {

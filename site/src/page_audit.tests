@@ -198,12 +198,12 @@ table Button | label: Str {
 }
 
 // A year's code after a button is pressed. It's unchanged if there's nothing for the button to do.
-fn code_after(code: Str, button: Button) -> Text {
+fn code_after(code: Str, erased: Str, button: Button) -> Text {
   all_but_last = code.first_bytes(max(code.size - 1, 0))
   match button {
     :oldest | :newest | :easiest => "{code}{button.name.first_bytes(1)}".first_bytes(10)
     :carry_on => code + code[all_but_last.size..].repeat(10 - code.size)
-    :undo => all_but_last
+    :undo => if erased.is_empty() { all_but_last } else { erased }
     :start_over => ""
   }
 }
@@ -232,16 +232,20 @@ fn audit_months_played(tab: BrowserTab, code: Str) {
 // A session takes seconds in a browser, so this draws a few from seeds, and takes no parameters.
 test "whatever is pressed, each part that tells of the reader's office keeps pace with its bars" {
   set_time_limit(2m)
-  var code = "ne", rng = random.new(each(1, 2, 3, 4))
+  var code = "ne", erased = "", rng = random.new(each(1, 2, 3, 4))
   var presses = Button.all[..] + Button.all
   rng.shuffle(edit presses)
   (tab, _, _) = open_year(code)
   tab.click("Open the office’s books")
   tab.type("Month to compare", "4")
   for button in presses {
-    (next, is_patient) = (code_after(code, button), rng.below(3) == 0)
+    (next, is_patient) = (code_after(code, erased, button), rng.below(3) == 0)
     expect tab.is_disabled(button.label) == (next == code)
-    if next != code { tab.click(button.label) }
+    if next != code {
+      tab.click(button.label)
+      erased = if button == :start_over { code } else { "" }
+    }
+
     code = next
     audit_months_played(tab, code)
     wait(if is_patient { 5s } else { 1s })

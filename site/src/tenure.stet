@@ -6,8 +6,15 @@ import ./year { Plan }
 // January and February were run by someone else.
 const inherited: List<Order> = [:oldest, :oldest]
 
-pub type Tenure { pub readonly orders: List<Order> = [] }
+pub type Tenure {
+  pub readonly orders: List<Order> = [],
+  // The orders that starting over erased, for as long as Undo can bring them back.
+  erased: List<Order> = [],
+}
   claim inherited.size + @orders.size <= months_in_year
+  claim inherited.size + @erased.size <= months_in_year
+  // Once a month has been run, there's no erased year for Undo to put in its place.
+  claim @orders.is_empty() or @erased.is_empty()
 
 pub fn Tenure.new() -> Tenure { Tenure {} }
 
@@ -22,10 +29,12 @@ pub fn Tenure.next_month(self) -> Month? { Month.all.get(inherited.size + @order
 
 pub fn Tenure.has_begun(self) -> Bool { not @orders.is_empty() }
 pub fn Tenure.is_over(self) -> Bool { @next_month() is none }
+pub fn Tenure.can_undo(self) -> Bool { @has_begun() or not @erased.is_empty() }
 
 pub fn Tenure.run_a_month(edit self, order: Order) {
   claim @plan() == if old @plan().size < 12 { old @plan() + [order] } else { old @plan() }
 
+  @erased.clear()
   if not @is_over() { @orders.push(order) }
 }
 
@@ -39,10 +48,25 @@ pub fn Tenure.carry_on(edit self) {
   while not @is_over() { @run_a_month(order) }
 }
 
-pub fn Tenure.undo_a_month(edit self) {
-  claim @orders.is_prefix_of(old @orders) and @orders.size == max(old @orders.size - 1, 0)
+pub fn Tenure.start_over(edit self) {
+  claim @orders.is_empty()
+  claim if old @has_begun() { @erased == old @orders and @can_undo() }
 
-  _ = @orders.pop()
+  // A second press doesn't lose what the first erased.
+  claim if not old @has_begun() { identical(self, old self) }
+
+  if @has_begun() { @erased = replace(edit @orders, []) }
+}
+
+// Brings back a year that has just been erased, or else drops the last month.
+pub fn Tenure.undo(edit self) {
+  claim @erased.is_empty()
+  claim if not old @erased.is_empty() { @orders == old @erased }
+  claim if old @erased.is_empty() {
+    @orders.is_prefix_of(old @orders) and @orders.size == max(old @orders.size - 1, 0)
+  }
+
+  if @erased.is_empty() { _ = @orders.pop() } else { @orders = replace(edit @erased, []) }
 }
 
 // In a link, each month is the first letter of its order.
