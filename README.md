@@ -42,9 +42,9 @@ The proofs about an office cover any arrivals and any orders. Those about the ye
 
 ### What's only tested
 
-All that the page draws and says is only tested: which office and day each part is given, the figures' wording, the highlighting, the charts' heights, finding the bar under a pointer, the table, the notices, the challenges, the animation and the links. Of the notices, just one thing is proved: the months chosen for them include the earliest past month whose applicants are still waiting (`notice.stet`). No rule above relies on a check at run time.
+All that the page draws and says is only tested: which office and day each part is given, the figures' wording, the highlighting, the charts' heights, finding the bar under a pointer, the keys, the focus, the table, the notices, the challenges, the animation and the links. Only the few words that are named above are proved. Of the notices, just one thing is proved: the months chosen for them include the earliest past month whose applicants are still waiting (`notice.stet`). No rule above relies on a check at run time.
 
-`model.tests` is a second office, which shares only the text of the arrivals with the real one, and has to stay that separate. `audit.tests` compares the books, bars, figures and highlighting with it for generated plans and days. `page_audit.tests` reads the page itself back against it, in years that between them earn every verdict, frame by frame through a month, and while the desk's buttons are pressed at random. `story.tests` goes through every passage, in windows from a desktop's down to one at 400% zoom.
+`model.tests` is a second office, which shares only the text of the arrivals with the real one, and has to stay that separate. `audit.tests` compares the books, bars, figures and highlighting with it for generated plans and days. `page_audit.tests` reads the page itself back against it, in years that between them earn every verdict, frame by frame through a month, and while the desk's buttons are pressed at random. `story.tests` goes through every passage, in windows from a desktop's down to one at 400% zoom. `desk.tests` presses each of the desk's buttons by keyboard until it's unavailable, and `inspector.tests` tries every chart's keys with each modifier. The page hasn't been tried with a screen reader.
 
 The story's figures are computed, but its sentences were written for this year's arrivals, so reread `passages.stet` if you change `year.stet`.
 
