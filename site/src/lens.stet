@@ -7,9 +7,9 @@ import ./office { Office }
 
 // The label is its name in the books.
 pub table Measure | label: Str {
-  headline | "Headline"
-  open_age | "Age of open cases"
-  eventual | "Eventual wait"
+  headline        | "Headline"
+  open_age        | "Age of open cases"
+  eventual        | "Eventual wait"
 }
 
 pub table Side | label: Str {
