@@ -48,6 +48,19 @@ All that the page draws and says is only tested: which office and day each part 
 
 The story's figures are computed, but its sentences were written for this year's arrivals, so reread `passages.stet` if you change `year.stet`.
 
+## The promise
+
+The reader promises an answer within 14, 30, 60 or 90 days. That changes how waits are judged, and never what the clerk does. It starts at 30, and the address and the copied link keep any other choice, as `&promise=60`. Any other value means 30, and is dropped from the address. Undo, "Start over" and Back leave it alone.
+
+- An application is **in time** if it closed after no more than the promised days. It's **late** if it closed after more, or is still open at the promised age or older, since it can't close before tomorrow. Any other open case is **can't tell yet**.
+- **The reported share** is the percentage in time among the cases that the headline counts.
+- **A month's share** is the percentage in time among all of its applicants. It's "too early to say" until the month is over. While any is "can't tell yet", it's a range, from none of those making it to all of them. Otherwise it's one figure, even if late cases are still open.
+- Percentages are rounded down, but the top of a range up. A share of nobody is "no one to count".
+- The desk's table splits the followed month into Simple, Routine, Tangled and All. Each row's share and eventual wait go by its own people. Until the month is over, it counts those who have applied so far.
+- The desk's figures and table keep up with the bars. The books and the notices move on at each month's end. The books give the reported share as it was at that month's end, and the month's own as it's known today, both under the present promise.
+- The four offices follow the month that's picked at the desk, and April until one is picked.
+- Only the desk's chart shows the promise, and it's always tall enough for the promise's line.
+
 ## Where the brief was silent
 
 - There's one clerk, who finishes a case before taking another. A tie goes to whichever came in first. Every month has 30 days.
@@ -55,7 +68,7 @@ The story's figures are computed, but its sentences were written for this year's
 - Verdicts compare whole days, so a change too small to show in them isn't counted, and "How this page counts" says so. A month that begins or ends with nobody waiting isn't called misleading, since an empty pile has no age.
 - The pile's size doesn't change a verdict, but each monthly report ends with it, as in "The pile grew from 24 to 27 cases." Those are the open cases at the end of the month before and of this one. The sentence is left out if both are zero, and a pile of one is "1 case".
 - A month's eventual wait is "too early to say" until that month is over, as a latecomer could still lower it.
-- Undo straight after "Start over" brings back the whole erased year, and any other Undo drops just the last month. Running a month or reloading forgets the erased year. Changing the measure or the month that's followed doesn't.
+- Undo straight after "Start over" brings back the whole erased year, and any other Undo drops just the last month. Running a month or reloading forgets the erased year. Changing the measure, the promise or the month that's followed doesn't.
 - A button at the desk that's unavailable does nothing, but keeps the focus and can be reached by Tab. So a press never moves the focus or the page.
 - A chart leaves to the browser any key that's pressed with Alt, Ctrl or Meta. It leaves Up and Down too, so that they scroll the essay.
 - A month's dots on the year's chart can cover each other, so the tip of each gives the month and all three of its figures, named and worded as in the books.
