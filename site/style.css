@@ -13,6 +13,8 @@
   --soft-ink: light-dark(#615e57, #aaa69c);
   --line: light-dark(#e0d9ca, #393b40);
   --highlighter: light-dark(#fdf3c8, #393623);
+  --strip: light-dark(#f3c738, #e8c552);
+  --strip-rest: light-dark(#55524b, #62666e);
   --good: light-dark(#27693f, #7fce9b);
 
   /* The headline has the color of closed cases, and the open age that of open ones. */

@@ -111,6 +111,11 @@
 
 .sides { display: grid; gap: 0.35rem }
 .sides label { font-size: 0.9rem; font-weight: 400 }
+
+/* These underlines are the key to the strip under the bars. */
+.side { border-bottom: 4px solid var(--strip-rest) }
+.side.chosen { border-color: var(--strip) }
+
 .follow { flex: none; gap: 0.2rem; font-size: 0.8rem; color: var(--soft-ink) }
 
 @media (width < 60rem) {

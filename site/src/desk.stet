@@ -127,7 +127,7 @@ view Dashboard(office: Office, scale: Scale) {
         <p class="kicker today">{date_in_words(office.today)}</p>
         <Ledger office={office}/>
       </div>
-      <PileChart office={office} scale={scale} lens={@lens}/>
+      <PileChart office={office} scale={scale} lens={@lens} is_calm={true}/>
       <div class="choices">
         <SidePicker side={edit @side} lens={@lens} office={office}/>
         <label class="follow">
@@ -153,7 +153,7 @@ view SidePicker(edit side: Side, lens: Lens, office: Office) {
           on.change={@side = choice}
         />
         <span>
-          <b class.marked={@side == choice}>"{choice.label}:"</b>
+          <b class="side" class.chosen={@side == choice}>"{choice.label}:"</b>
           " {Lens { ..lens, side: choice }.describe(office)}"
         </span>
       </label>

@@ -33,6 +33,14 @@ svg {
 
 .has-lens .column:not(.highlighted) { fill-opacity: 0.26; stroke-opacity: 0.26 }
 
+/* The strip tells the two groups apart even where their bars are a pixel high, so neither has to
+   fade far. */
+.calm { row-gap: calc(var(--chart-height) * 0.055) }
+.calm svg { overflow: visible }
+.calm .column:not(.highlighted) { fill-opacity: 0.62; stroke-opacity: 0.62 }
+.strip { fill: var(--strip-rest); fill-opacity: 1; shape-rendering: crispEdges }
+.highlighted .strip { fill: var(--strip) }
+
 .level {
   position: absolute;
   inset-inline: 0;
@@ -42,6 +50,9 @@ svg {
   box-shadow: 0 1px var(--sheet), 0 -1px var(--sheet);
   pointer-events: none;
 }
+
+/* A solid line would hide the short bars that a low headline counts. */
+.calm .level { border-top-width: 1px; margin-bottom: 0; background: none; box-shadow: none }
 
 .level.floor { border-top-style: dashed }
 

@@ -8,11 +8,18 @@ import ./scale { Scale }
 // The dots above an open bar take this much of the chart's height.
 const trail_share = 0.045
 
-// The drawing's own units are applications across and days up.
-pub view PileChart(office: Office, scale: Scale, lens: Lens? = none, featured: Int? = none) {
+// The drawing's own units are applications across and days up. A calm chart highlights a bar with a
+// strip under its foot, and not a wash behind it.
+pub view PileChart(
+  office: Office,
+  scale: Scale,
+  lens: Lens? = none,
+  featured: Int? = none,
+  is_calm: Bool = false,
+) {
   live bars = bars_of(office)
 
-  <div class="pile" class.has-lens={lens is not none}>
+  <div class="pile" class.has-lens={lens is not none} class.calm={is_calm}>
     <div class="plot">
       <svg
         viewBox="0 {-scale.days} {scale.columns} {scale.days}"
@@ -24,6 +31,7 @@ pub view PileChart(office: Office, scale: Scale, lens: Lens? = none, featured: I
           <Column
             bar={bar}
             is_highlighted={lens?.highlights(bar, office.today) else false}
+            is_calm={is_calm}
             trail={scale.days * trail_share}
           />
         }
@@ -36,11 +44,13 @@ pub view PileChart(office: Office, scale: Scale, lens: Lens? = none, featured: I
   </div>
 }
 
-view Column(bar: Bar, is_highlighted: Bool, trail: F64) {
+view Column(bar: Bar, is_highlighted: Bool, is_calm: Bool, trail: F64) {
   live left = F64(bar.application.number)
 
   <g class="column" class.open={bar.is_open} class.highlighted={is_highlighted}>
-    if is_highlighted {
+    if is_calm {
+      <rect class="strip" x={@left} y="1.5%" width="1" height="3.5%"/>
+    } else if is_highlighted {
       <rect class="highlight" x={@left} y="-100%" width="1" height="100%"/>
     }
     <rect class="bar" x={@left + 0.13} y={-bar.days} width="0.74" height={bar.days}/>
