@@ -1,8 +1,9 @@
-// This file proves that time never makes a liar of a month's eventual wait. The page doesn't run
-// any of it.
-import ./calendar { Month }
-import ./lens { Measure, Reading }
-import ./measures { EventualWait, applicants, applied_in, days_until, days_waited, eventual_wait }
+// This file proves that time never makes a liar of the eventual wait of a month's applicants, or of
+// one kind of them. The page doesn't run any of it.
+import ./lens { Reading, eventual_reading }
+import ./measures {
+  Cohort, EventualWait, applicants, applied_in, days_until, days_waited, eventual_wait,
+}
 import ./office { Office }
 import ./year { Plan, agree_before, later_days_continue, office_on }
 
@@ -26,34 +27,41 @@ spec fn still_reads_true(shown: Reading, later: Reading) -> Bool {
 }
 
 // This covers any two days as the page runs them, whatever orders the reader gives in between.
-pub proof fn across_the_year(day: Int, plan: Plan, later_day: Int, later_plan: Plan, month: Month) {
+pub proof fn across_the_year(
+  day: Int,
+  plan: Plan,
+  later_day: Int,
+  later_plan: Plan,
+  cohort: Cohort,
+) {
   require 0 <= day <= later_day <= 30 * later_plan.size, agree_before(day, plan, later_plan)
 
   spec earlier = office_on(day, plan)
   spec later = office_on(later_day, later_plan)
-  claim stays_true(eventual_wait(earlier, month), eventual_wait(later, month))
-  claim still_reads_true(Measure.eventual.read(earlier, month), Measure.eventual.read(later, month))
+  claim stays_true(eventual_wait(earlier, cohort), eventual_wait(later, cohort))
+  claim still_reads_true(eventual_reading(earlier, cohort), eventual_reading(later, cohort))
 
   prove day <= 30 * plan.size  // So neither office stops short of its day.
   later_days_continue(day, plan, later_day, later_plan)
-  across_any_time(earlier, later, month)
+  across_any_time(earlier, later, cohort)
 }
 
 // This covers any arrivals and any orders, since all that an office can do continues it.
-pub proof fn across_any_time(earlier: Office, later: Office, month: Month) {
+pub proof fn across_any_time(earlier: Office, later: Office, cohort: Cohort) {
   require later.continues(earlier)
-  claim stays_true(eventual_wait(earlier, month), eventual_wait(later, month))
-  claim still_reads_true(Measure.eventual.read(earlier, month), Measure.eventual.read(later, month))
+  claim stays_true(eventual_wait(earlier, cohort), eventual_wait(later, cohort))
+  claim still_reads_true(eventual_reading(earlier, cohort), eventual_reading(later, cohort))
 
-  if earlier.today >= month.end() { the_same_people_wait_longer(earlier, later, month) }
+  if earlier.today >= cohort.month.end() { the_same_people_wait_longer(earlier, later, cohort) }
 }
 
-proof fn the_same_people_wait_longer(earlier: Office, later: Office, month: Month) {
-  require later.continues(earlier), earlier.today >= month.end()
-  claim applicants(later, month) == applicants(earlier, month)
-  claim days_waited(later, month) >= days_waited(earlier, month)
-  claim if applied_in(month, earlier.open) == 0 {
-    applied_in(month, later.open) == 0 and days_waited(later, month) == days_waited(earlier, month)
+proof fn the_same_people_wait_longer(earlier: Office, later: Office, cohort: Cohort) {
+  require later.continues(earlier), earlier.today >= cohort.month.end()
+  claim applicants(later, cohort) == applicants(earlier, cohort)
+  claim days_waited(later, cohort) >= days_waited(earlier, cohort)
+  claim if applied_in(cohort, earlier.open) == 0 {
+    applied_in(cohort, later.open) == 0
+      and days_waited(later, cohort) == days_waited(earlier, cohort)
   }
 
   then = earlier.today
@@ -63,25 +71,25 @@ proof fn the_same_people_wait_longer(earlier: Office, later: Office, month: Mont
   prove later.closed == earlier.closed + answered
 
   // The month was over, so none of the newcomers belongs to it.
-  prove every application in newcomers { not month.has(application.arrived) }
-  prove applied_in(month, later.received) == applied_in(month, earlier.received)
-  prove later.received.sum(application => days_until(then, application, month))
-    == earlier.received.sum(application => days_until(then, application, month))
-  closed_and_open_add_up(earlier, month, then)
-  closed_and_open_add_up(later, month, then)
+  prove every application in newcomers { not cohort.has(application) }
+  prove applied_in(cohort, later.received) == applied_in(cohort, earlier.received)
+  prove later.received.sum(application => days_until(then, application, cohort))
+    == earlier.received.sum(application => days_until(then, application, cohort))
+  closed_and_open_add_up(earlier, cohort, then)
+  closed_and_open_add_up(later, cohort, then)
 
   // Whoever was waiting then has been answered since, or is waiting still.
-  prove applied_in(month, earlier.open)
-    == answered.count(case => month.has(case.application.arrived)) + applied_in(month, later.open)
-  prove answered.sum(case => days_until(case.closed, case.application, month))
-    >= answered.sum(case => days_until(then, case.application, month))
-  prove later.open.sum(application => days_until(later.today, application, month))
-    >= later.open.sum(application => days_until(then, application, month))
+  prove applied_in(cohort, earlier.open)
+    == answered.count(case => cohort.has(case.application)) + applied_in(cohort, later.open)
+  prove answered.sum(case => days_until(case.closed, case.application, cohort))
+    >= answered.sum(case => days_until(then, case.application, cohort))
+  prove later.open.sum(application => days_until(later.today, application, cohort))
+    >= later.open.sum(application => days_until(then, application, cohort))
 }
 
-proof fn closed_and_open_add_up(office: Office, month: Month, day: Int) {
-  claim applicants(office, month) == applied_in(month, office.received)
-  claim office.received.sum(application => days_until(day, application, month))
-    == office.closed.sum(case => days_until(day, case.application, month))
-      + office.open.sum(application => days_until(day, application, month))
+proof fn closed_and_open_add_up(office: Office, cohort: Cohort, day: Int) {
+  claim applicants(office, cohort) == applied_in(cohort, office.received)
+  claim office.received.sum(application => days_until(day, application, cohort))
+    == office.closed.sum(case => days_until(day, case.application, cohort))
+      + office.open.sum(application => days_until(day, application, cohort))
 }

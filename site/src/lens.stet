@@ -2,7 +2,7 @@
 import ./average { Average }
 import ./bars { Bar, bars_of }
 import ./calendar { Month }
-import ./measures { applied_in, eventual_wait, headline, is_recent, open_age }
+import ./measures { Cohort, applied_in, eventual_wait, headline, is_recent, open_age }
 import ./office { Office }
 
 // The label is its name in the books.
@@ -74,28 +74,38 @@ pub spec fn Reading.is_nearest_to(self, exact: Average?) -> Bool {
 }
 
 pub fn Measure.read(self, office: Office, month: Month) -> Reading {
-  claim if self == :eventual and applied_in(month, office.open) > 0 { result is not :days(_) }
+  claim if self == :eventual and applied_in(Cohort { month }, office.open) > 0 {
+    result is not :days(_)
+  }
+
   claim match self {
     :headline => result.is_nearest_to(headline(office))
     :open_age => result.is_nearest_to(open_age(office))
-    :eventual => match eventual_wait(office, month) {
-      :too_early => result == :too_early
-      :nobody_applied => result == :nobody
-      :known(average) => result.is_nearest_to(average)
-      :at_least(so_far) =>
-        result is :at_least(days) and 0 <= so_far.total_days - days * so_far.cases < so_far.cases
-    }
+    :eventual => result == eventual_reading(office, Cohort { month })
   }
 
   match self {
     :headline => reading_of(headline(office))
     :open_age => reading_of(open_age(office))
-    :eventual => match eventual_wait(office, month) {
-      :too_early => :too_early
-      :nobody_applied => :nobody
-      :at_least(so_far) => :at_least(so_far.rounded_down())
-      :known(average) => :days(average.rounded())
-    }
+    :eventual => eventual_reading(office, Cohort { month })
+  }
+}
+
+pub fn eventual_reading(office: Office, cohort: Cohort) -> Reading {
+  claim if applied_in(cohort, office.open) > 0 { result is not :days(_) }
+  claim match eventual_wait(office, cohort) {
+    :too_early => result == :too_early
+    :nobody_applied => result == :nobody
+    :known(average) => result.is_nearest_to(average)
+    :at_least(so_far) =>
+      result is :at_least(days) and 0 <= so_far.total_days - days * so_far.cases < so_far.cases
+  }
+
+  match eventual_wait(office, cohort) {
+    :too_early => :too_early
+    :nobody_applied => :nobody
+    :at_least(so_far) => :at_least(so_far.rounded_down())
+    :known(average) => :days(average.rounded())
   }
 }
 

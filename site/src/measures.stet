@@ -1,7 +1,7 @@
 // The three waiting times that one office can honestly report.
 import ./average { Average, average_of }
 import ./calendar { Month, days_in_month }
-import ./office { Application, Office }
+import ./office { Application, Difficulty, Office }
 
 // The average wait of the cases that closed in the last 30 days. This is the published figure.
 pub fn headline(office: Office) -> Average? {
@@ -29,45 +29,59 @@ pub fn open_age(office: Office) -> Average? {
   average_of(office.open.sum(application => office.age(application)), office.open.size)
 }
 
-// What can be said today about the average wait that a month's applicants will end up with.
+// A month's applicants, or just those with one kind of case.
+pub data Cohort { month: Month, kind: Difficulty? = none }
+
+pub fn Cohort.has(self, application: Application) -> Bool {
+  // The measures and their claims share this, so it says separately whom it must take in.
+  claim result
+    == (application.arrived >= 0
+      and application.arrived / 30 == Int(@month)
+      and (@kind is none or @kind == application.difficulty))
+
+  @month.has(application.arrived) and (@kind else application.difficulty) == application.difficulty
+}
+
+// What can be said today about the average wait that a cohort will end up with.
 pub type EventualWait = too_early | nobody_applied | at_least(Average) | known(Average)
 
-pub fn eventual_wait(office: Office, month: Month) -> EventualWait {
-  spec is_anyone_waiting = applied_in(month, office.open) > 0
-  claim (result is :too_early) == (office.today < month.end())
-  claim if result is :nobody_applied { applicants(office, month) == 0 }
+pub fn eventual_wait(office: Office, cohort: Cohort) -> EventualWait {
+  spec is_anyone_waiting = applied_in(cohort, office.open) > 0
+  claim (result is :too_early) == (office.today < cohort.month.end())
+  claim if result is :nobody_applied { applicants(office, cohort) == 0 }
 
   // Unfinished cases are never treated as having a known final wait.
   claim if result is :known(_) { not is_anyone_waiting }
   claim if result is :at_least(_) { is_anyone_waiting }
   claim if result is :at_least(average) | :known(average) {
-    average.cases == applicants(office, month) and average.total_days == days_waited(office, month)
+    average.cases == applicants(office, cohort)
+      and average.total_days == days_waited(office, cohort)
   }
 
   // Even "at least" could be wrong before the month is out, as a latecomer may be served quickly.
-  if office.today < month.end() { return :too_early }
+  if office.today < cohort.month.end() { return :too_early }
 
-  closed = office.closed.filter(case => month.has(case.application.arrived))
-  open = office.open.filter(application => month.has(application.arrived))
+  closed = office.closed.filter(case => cohort.has(case.application))
+  open = office.open.filter(application => cohort.has(application))
   days = closed.sum(case => case.wait()) + open.sum(application => office.age(application))
   so_far = average_of(days, closed.size + open.size) else return :nobody_applied
   if open.is_empty() { :known(so_far) } else { :at_least(so_far) }
 }
 
-pub spec fn applied_in(month: Month, applications: [Application]) -> Int {
-  applications.count(application => month.has(application.arrived))
+pub spec fn applied_in(cohort: Cohort, applications: [Application]) -> Int {
+  applications.count(application => cohort.has(application))
 }
 
-pub spec fn applicants(office: Office, month: Month) -> Int {
-  office.closed.count(case => month.has(case.application.arrived)) + applied_in(month, office.open)
+pub spec fn applicants(office: Office, cohort: Cohort) -> Int {
+  office.closed.count(case => cohort.has(case.application)) + applied_in(cohort, office.open)
 }
 
-// All the days that a month's applicants have waited so far.
-pub spec fn days_waited(office: Office, month: Month) -> Int {
-  office.closed.sum(case => days_until(case.closed, case.application, month))
-    + office.open.sum(application => days_until(office.today, application, month))
+// All the days that a cohort has waited so far.
+pub spec fn days_waited(office: Office, cohort: Cohort) -> Int {
+  office.closed.sum(case => days_until(case.closed, case.application, cohort))
+    + office.open.sum(application => days_until(office.today, application, cohort))
 }
 
-pub spec fn days_until(day: Int, application: Application, month: Month) -> Int {
-  if month.has(application.arrived) { day - application.arrived } else { 0 }
+pub spec fn days_until(day: Int, application: Application, cohort: Cohort) -> Int {
+  if cohort.has(application) { day - application.arrived } else { 0 }
 }

@@ -1,4 +1,4 @@
-import ./office { Difficulty }
+const january = Cohort { month: :january }
 
 // Five applications come in round the end of January, and the clerk takes the easiest first.
 //
@@ -34,14 +34,25 @@ test "the open age counts everyone who is waiting, and nobody else" {
 }
 
 test "January's eventual wait is known only once its last case has closed" {
-  expect eventual_wait(small_office(10), :january) == :too_early
-  expect eventual_wait(small_office(30), :january) == :at_least(Average { total_days: 9, cases: 4 })
-  expect eventual_wait(small_office(38), :january)
-    == :at_least(Average { total_days: 20, cases: 4 })
-  expect eventual_wait(small_office(39), :january) == :known(Average { total_days: 21, cases: 4 })
+  expect eventual_wait(small_office(10), january) == :too_early
+  expect eventual_wait(small_office(30), january) == :at_least(Average { total_days: 9, cases: 4 })
+  expect eventual_wait(small_office(38), january) == :at_least(Average { total_days: 20, cases: 4 })
+  expect eventual_wait(small_office(39), january) == :known(Average { total_days: 21, cases: 4 })
 }
 
 test "a month's applicants are those who applied in it, whenever they were answered" {
-  expect eventual_wait(small_office(90), :february) == :known(Average { total_days: 4, cases: 1 })
-  expect eventual_wait(small_office(90), :march) == :nobody_applied
+  expect eventual_wait(small_office(90), Cohort { month: :february })
+    == :known(Average { total_days: 4, cases: 1 })
+  expect eventual_wait(small_office(90), Cohort { month: :march }) == :nobody_applied
+}
+
+test "one kind's eventual wait can be known while another's isn't" {
+  waits = Difficulty.all.map(kind => eventual_wait(small_office(35), Cohort { ..january, kind }))
+  expect waits == [
+    :known(Average { total_days: 3, cases: 1 }),
+    :known(Average { total_days: 2, cases: 1 }),
+    :at_least(Average { total_days: 5 + 7, cases: 2 }),
+  ]
+  expect eventual_wait(small_office(90), Cohort { month: :february, kind: :simple })
+    == :nobody_applied
 }

@@ -1,7 +1,7 @@
 // What a portal could tell its applicants, with each figure saying whom it's about.
 import ./calendar { Month }
 import ./lens { Measure, days_in_words, people, reading_of }
-import ./measures { applied_in, eventual_wait, headline, open_age }
+import ./measures { Cohort, applied_in, eventual_wait, headline, open_age }
 import ./office { Office }
 
 pub fn notice(measure: Measure, office: Office) -> Text {
@@ -41,13 +41,13 @@ fn months_to_tell_of(office: Office) -> List<Month> {
   }
 
   unfinished = Month.all.find_where(
-    month => eventual_wait(office, month) is :at_least(_) | :too_early
+    month => eventual_wait(office, Cohort { month }) is :at_least(_) | :too_early
   ) else Month.all.size
   Month.all.filter(month => unfinished - 1 <= Int(month) <= unfinished)
 }
 
 spec fn is_overdue(month: Month, office: Office) -> Bool {
-  month.end() <= office.today and applied_in(month, office.open) > 0
+  month.end() <= office.today and applied_in(Cohort { month }, office.open) > 0
 }
 
 fn about_month(office: Office, month: Month) -> Text? {

@@ -1,7 +1,7 @@
 // A measure through the year.
 import ./calendar { Month }
 import ./lens { Measure, Reading, reading_of }
-import ./measures { applied_in }
+import ./measures { Cohort, applied_in }
 import ./office { Office }
 import ./report { Report }
 
@@ -29,7 +29,7 @@ pub fn tip_for(report: Report, office: Office) -> Text {
 
 fn tip_line(report: Report, measure: Measure, office: Office) -> Text {
   // While any of the month's applicants is waiting, their wait never reads as final.
-  claim if measure == :eventual and applied_in(report.month, office.open) > 0 {
+  claim if measure == :eventual and applied_in(Cohort { month: report.month }, office.open) > 0 {
     result.starts_with("Eventual wait: at least ") or result == "Eventual wait: too early to say"
   }
 
