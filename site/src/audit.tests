@@ -2,9 +2,12 @@
 import ./bars { bars_of }
 import ./calendar { Month }
 import ./commentary { pile_sentence }
-import ./lens { Lens, Measure }
-import ./model { Model }
-import ./office { Order }
+import ./lens { Lens, Measure, eventual_reading }
+import ./measures { Cohort }
+import ./model { Model, how_many }
+import ./office { Difficulty, Order }
+import ./percentage { cohort_share, reported_share }
+import ./promise { Promise }
 import ./report { reports }
 import ./scenes { story_plan }
 import ./year { Plan, office_on }
@@ -50,6 +53,26 @@ fn audit_day(plan: Plan, model: Model, day: Int) {
   }
 }
 
+fn audit_promise(plan: Plan, model: Model, day: Int, promise: Promise) {
+  (office, days) = (office_on(day, plan), promise.days)
+  expect bars_of(office).map(bar => Text(promise.standing(bar).label))
+    == model.received(day).map(case => case.standing(day, days))
+  expect promise.late_in_pile(office) == how_many("Late", model.open(day), day, days)
+  expect reported_share(office, promise).in_words() == model.reported_share(day, days)
+
+  for month in Month.all {
+    rows = (Difficulty.all.map(kind => some(kind)) + [none]).map(kind => {
+      cohort = Cohort { month, kind }
+      tally = promise.tally(office, cohort)
+      "{tally.applied} {tally.in_time} {tally.late} {tally.undecided} "
+        + "{cohort_share(office, cohort, promise).in_words()} "
+        + eventual_reading(office, cohort).in_words()
+    })
+
+    expect rows == model.breakdown(day, Int(month), days)
+  }
+}
+
 // A generated list is usually short, and would seldom get past the surge, so these take an array.
 test "any year's books agree with the model" (orders: [Order; 12]) { audit_books(orders[..]) }
 
@@ -60,6 +83,16 @@ test "any day's bars, figures and highlights agree with the model" (
 ) {
   plan: Plan = orders[..]
   audit_day(plan, model_of(plan), 30 * Int(month) + 30 - Int(days_short) % 31)
+}
+
+test "any day's standings and shares agree with the model, under any promise" (
+  orders: [Order; 12],
+  month: Month,
+  days_short: u8,
+  promise: Promise,
+) {
+  plan: Plan = orders[..]
+  audit_promise(plan, model_of(plan), 30 * Int(month) + 30 - Int(days_short) % 31, promise)
 }
 
 test "every day of the story agrees with the model" {

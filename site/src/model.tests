@@ -70,9 +70,9 @@ pub fn Model.just_closed(self, day: Int) -> List<Case> {
   @closed(day).filter(case => case.is_open(day - 30))
 }
 
-// January is month 0.
-pub fn Model.applicants(self, day: Int, month: Int) -> List<Case> {
-  @received(day).filter(case => case.arrived / 30 == month)
+// January is month 0. `work` picks one kind of case, by its days of work.
+pub fn Model.applicants(self, day: Int, month: Int, work: Int? = none) -> List<Case> {
+  @received(day).filter(case => case.arrived / 30 == month and (work is none or work == case.work))
 }
 
 fn mean_wait(cases: [Case], day: Int) -> F64? {
@@ -85,10 +85,10 @@ fn nearest_day(days: F64?) -> Int? { (try days).round().to_int() }
 pub fn Model.headline(self, day: Int) -> Int? { nearest_day(mean_wait(@just_closed(day), day)) }
 pub fn Model.open_age(self, day: Int) -> Int? { nearest_day(mean_wait(@open(day), day)) }
 
-pub fn Model.eventual_wait(self, day: Int, month: Int) -> Text {
+pub fn Model.eventual_wait(self, day: Int, month: Int, work: Int? = none) -> Text {
   if day / 30 <= month { return "too early to say" }
 
-  applicants = @applicants(day, month)
+  applicants = @applicants(day, month, work)
   so_far = mean_wait(applicants, day)
   if so_far is some(days) and applicants.any(case => case.is_open(day)) {
     "at least {spell(days.floor().to_int())}"
@@ -131,6 +131,49 @@ pub fn Model.last_words(self, day: Int) -> Text {
   if now > was { return "The pile grew from {was} to {cases}." }
   if now < was { return "The pile shrank from {was} to {cases}." }
   if now > 0 { "The pile stayed at {cases}." } else { "Nobody is waiting." }
+}
+
+// This goes by the case's deadline, where the real office goes by its wait.
+pub fn Case.standing(self, day: Int, promise: Int) -> Text {
+  deadline = @arrived + promise
+  if not @is_open(min(day, deadline)) { return "In time" }
+  if day < deadline { "Can’t tell yet" } else { "Late" }
+}
+
+pub fn how_many(standing: Str, cases: [Case], day: Int, promise: Int) -> Int {
+  cases.count(case => case.standing(day, promise) == standing)
+}
+
+fn share_in_time(cases: [Case], day: Int, promise: Int) -> Text {
+  if cases.is_empty() { return "no one to count" }
+
+  worst = how_many("In time", cases, day, promise)
+  best = cases.size - how_many("Late", cases, day, promise)
+  low = (F64(100 * worst) / F64(cases.size)).floor().to_fixed(0)
+  high = (F64(100 * best) / F64(cases.size)).ceil().to_fixed(0)
+  if worst == best { "{low}%" } else { "between {low}% and {high}%" }
+}
+
+pub fn Model.reported_share(self, day: Int, promise: Int) -> Text {
+  share_in_time(@just_closed(day), day, promise)
+}
+
+pub fn Model.month_share(self, day: Int, month: Int, promise: Int, work: Int? = none) -> Text {
+  if day / 30 <= month { return "too early to say" }
+  share_in_time(@applicants(day, month, work), day, promise)
+}
+
+// The rows for Simple, Routine, Tangled and All, without their names.
+pub fn Model.breakdown(self, day: Int, month: Int, promise: Int) -> List<Text> {
+  [some(1), some(2), some(5), none].map(work => {
+    cases = @applicants(day, month, work)
+    counts = ["In time", "Late", "Can’t tell yet"].map(
+      standing => "{how_many(standing, cases, day, promise)}"
+    )
+
+    share = @month_share(day, month, promise, work)
+    "{cases.size} {counts.join(" ")} {share} {@eventual_wait(day, month, work)}"
+  })
 }
 
 // January begins "t s r . . s", and these dates were worked out by hand.
