@@ -3,7 +3,8 @@
   grid-template:
     "controls dashboard" auto
     "latest dashboard" auto
-    "goals dashboard" 1fr / 21rem minmax(0, 1fr);
+    "goals dashboard" 1fr
+    "kept kept" auto / 21rem minmax(0, 1fr);
   gap: 0.8rem 2rem;
   --chart-height: clamp(15rem, 100svh - 29.5rem, 28rem);
 }
@@ -59,6 +60,7 @@
 
 .latest { grid-area: latest }
 .goals { grid-area: goals }
+.kept { grid-area: kept; margin-top: 0.9rem }
 
 .latest, .goals {
   padding-top: 0.8rem;
@@ -119,7 +121,7 @@
 .follow { flex: none; gap: 0.2rem; font-size: 0.8rem; color: var(--soft-ink) }
 
 @media (width < 60rem) {
-  .desk { grid-template: "controls" "dashboard" "latest" "goals" / minmax(0, 1fr) }
+  .desk { grid-template: "controls" "dashboard" "latest" "goals" "kept" / minmax(0, 1fr) }
   .orders { grid-template-columns: repeat(3, 1fr) }
 }
 

@@ -1,13 +1,14 @@
 // Where the reader runs the office.
 import icons { Icon }
 import widgets/tabs
-import ./calendar { Month, date_in_words, last_full_month }
+import ./calendar { Month, date_in_words }
 import ./checklist { Checklist }
 import ./game
 import ./history { History }
 import ./lens { Lens, Measure, Side }
 import ./office { Office, Order }
 import ./pile_chart { Ledger, PileChart }
+import ./promise_panel { PromisePanel }
 import ./readout { Readout }
 import ./scale { Scale }
 import ./verdict_card { VerdictCard }
@@ -29,11 +30,12 @@ pub view Desk() {
 view Workspace() {
   <div class="desk">
     <Controls/>
-    <Dashboard office={game.office} scale={game.scale}/>
+    <Dashboard office={game.office} scale={game.scale} month={game.desk_month}/>
     <div class="latest" role="status">
       if game.reports.last() is some(report) { <VerdictCard key={report.month} report={report}/> }
     </div>
     <div class="goals"><Checklist reports={game.reports}/></div>
+    <div class="kept"><PromisePanel office={game.office} month={game.desk_month}/></div>
   </div>
 }
 
@@ -99,15 +101,16 @@ table pitch(order: Order) -> Str {
   :easiest => "Quick cases now, tangled ones later."
 }
 
-view Dashboard(office: Office, scale: Scale) {
+view Dashboard(office: Office, scale: Scale, month: Month) {
   var measure = Measure.headline
   var side = Side.left_out
-  var chosen_month: Month? = none
 
-  // Until the reader picks a month, this keeps up with the calendar as far as the surge's peak.
-  live month =
-    @chosen_month else last_full_month(min(office.today, Month.april.end())) else :january
-  live lens = Lens { measure: @measure, month: @month, side: @side }
+  live lens = Lens { measure: @measure, month, side: @side }
+
+  fn follow(chosen: Month) {
+    game.follow(chosen)
+    @measure = :eventual
+  }
 
   <figure class="dashboard sheet">
     <tabs.Tabs
@@ -119,7 +122,7 @@ view Dashboard(office: Office, scale: Scale) {
       on.select={@measure = value}
     >
       view label(tab) {
-        <Readout measure={tab} office={office} month={@month}/>
+        <Readout measure={tab} office={office} month={month}/>
       }
     </tabs.Tabs>
     <tabs.Panel id="measures" class="panel">
@@ -132,7 +135,7 @@ view Dashboard(office: Office, scale: Scale) {
         <SidePicker side={edit @side} lens={@lens} office={office}/>
         <label class="follow">
           "Follow applicants from"
-          <select value={@month} on.change={(@chosen_month, @measure) = (value, :eventual)}>
+          <select value={month} on.change={follow(value)}>
             for choice in Month.all { <option value={choice.name}>{choice.label}</option> }
           </select>
         </label>

@@ -16,6 +16,13 @@ pub fn play(orders: [Order]) -> BrowserTab {
   tab
 }
 
+// Opens the page with this query string.
+pub fn open_at(query: Str) -> BrowserTab {
+  tab = open_tab("/?{query}")
+  tab.set_frame_rate(2)
+  tab
+}
+
 // Waits for the longest animation.
 pub fn settle() { wait(5s) }
 

@@ -11,6 +11,17 @@ pub table Promise | days: Int {
   three_months    | 90
 }
 
+pub const usual_promise = Promise.one_month
+
+// In a link, a promise is its number of days. The usual one is left out.
+pub fn Promise.code(self) -> Text? {
+  if self == usual_promise { none } else { "{@days}" }
+}
+
+pub fn Promise.from_code(code: Str) -> Promise {
+  Promise.all.first_where(promise => promise.code() == code) else usual_promise
+}
+
 pub table Standing | label: Str {
   in_time          | "In time"
   late             | "Late"

@@ -13,7 +13,9 @@ action copy_link() {
   skip if running
 
   here = window.location
-  if await Clipboard.write("{here.origin}{here.pathname}?year={game.tenure.code()}#office") {
+  promise = if game.promise.code() is some(code) { "&promise={code}" } else { "" }
+  link = "{here.origin}{here.pathname}?year={game.tenure.code()}{promise}#office"
+  if await Clipboard.write(link) {
     toasts.show("Link copied.", kind: :success)
   } else {
     toasts.show("This browser wouldn’t copy it. The address bar has the link too.", kind: :warning)

@@ -1,5 +1,5 @@
 import test_tabs { css, open_tab }
-import ./helpers { lurch, play, read, settle }
+import ./helpers { lurch, open_at, play, read, settle }
 
 with test_tabs
 
@@ -47,4 +47,48 @@ test "running a month leaves the rest of the address alone, so it still opens at
 
   friend = open_tab(tab.address(), browser: "friend")
   expect friend.bounding_box(css("#office")).y.abs() < 100.0
+}
+
+test "the promise outlasts starting over, Undo and a reload, and goes in the copied link" {
+  tab = open_at("year=ooo")
+  tab.click("14 days")
+  tab.click("Start over")
+  expect tab.is_checked("14 days") and tab.address() == "/?year=&promise=14"
+  tab.click("Undo")
+  expect tab.is_checked("14 days") and tab.address() == "/?year=ooo&promise=14"
+  tab.reload()
+  expect tab.is_checked("14 days")
+  tab.click("Copy a link to this year")
+  expect tab.copied()?.ends_with("/?year=ooo&promise=14#office") == true
+}
+
+test "a promise that isn't one of the four means 30 days" {
+  tab = open_at("year=ooo&promise={each("45", "soon", "", "30")}")
+  expect tab.is_checked("30 days") and read(tab, ".promise .amount")[0] == "33%"
+  expect tab.address() == "/?year=ooo"
+}
+
+test "going back to 30 days takes just the promise out of the address" {
+  tab = open_at("promise=90&lang=cy&year=ne#office")
+  tab.click("60 days")
+  expect tab.address() == "/?year=ne&promise=60&lang=cy#office"
+  tab.click("30 days")
+  expect tab.address() == "/?year=ne&lang=cy#office"
+}
+
+test "an address with odd parts still keeps the promise" {
+  tab = open_at("year=ne&promise=60&{each(`from=a\b`, "next=/a?b", "q=%26promise%3D30")}")
+  tab.click("30 days")
+  tab.reload()
+  expect tab.is_checked("30 days") and tab.is_visible("Who goes first in May?")
+}
+
+test "Back doesn't undo a promise, and a promise doesn't forget the erased year" {
+  tab = open_at("year=ne")
+  tab.click("run the office yourself")
+  tab.click("Start over")
+  tab.click("90 days")
+  tab.back()
+  tab.click("Undo")
+  expect tab.is_checked("90 days") and tab.address() == "/?year=ne&promise=90"
 }
