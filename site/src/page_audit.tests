@@ -2,12 +2,14 @@
 import random
 import test_tabs { BrowserTab, css, open_tab, wait }
 import ./helpers { read }
-import ./model { Case, Model, spell }
+import ./model { Case, Model, how_many, spell }
 
 with test_tabs
 
 // Each is a link's code, which starts in March.
 const years: List<Text> = ["eeeeeeeeee", "nnnnnooeeo", "enoenoenoe", "oeonnoe", "ne"]
+
+const promises: List<Int> = [14, 30, 60, 90]
 
 const month_names: List<Text> = [
   "January", "February", "March", "April", "May", "June", "July", "August", "September", "October",
@@ -112,6 +114,30 @@ test "pointing at where a bar is drawn tells of that bar" {
   }
 }
 
+fn audit_promise(tab: BrowserTab, model: Model, day: Int, month: Int, promise: Int) {
+  waiting = model.open(day)
+  late = how_many("Late", waiting, day, promise)
+  expect read(tab, ".promise .amount") == [
+    model.reported_share(day, promise),
+    model.month_share(day, month, promise),
+    "{if late == 0 { "none" } else { "{late}" }} of the {waiting.size} waiting",
+  ]
+  expect read(tab, ".breakdown tbody tr").map(row => Text(row.cut(' ').1 else ""))
+    == model.breakdown(day, month, promise)
+}
+
+test "the promise's figures and table agree with the model, whichever month is followed" {
+  set_time_limit(2m)
+  index = each(0..years.size)
+  (tab, model, today) = open_year(years[index])
+  for month, name in month_names {
+    promise = promises[(index + month) % promises.size]
+    tab.type("Follow applicants from", name)
+    tab.click("{promise} days")
+    audit_promise(tab, model, today, month, promise)
+  }
+}
+
 test "the dashboard agrees with the model, whichever month is followed" {
   set_time_limit(2m)
   (tab, model, today) = open_year(each(years))
@@ -166,6 +192,7 @@ test "each frame of a month shows the figures of the day that its bars have reac
     today = buried.arrived + (height else panic("the bar has no height"))
     expect read(tab, ".desk .figure") == model.figures(today, 3)
     expect read(tab, ".desk .ledger") == [ledger(model, today)]
+    audit_promise(tab, model, today, 3, 30)
     days.add(today)
     wait(100ms)
   }

@@ -1,4 +1,5 @@
 // Where the reader chooses the promise, and sees for whom it's kept.
+import ./breakdown { Breakdown }
 import ./calendar { Month }
 import ./game
 import ./office { Office }
@@ -26,6 +27,7 @@ pub view PromisePanel(office: Office, month: Month) {
         <Shares office={office} month={month} promise={game.promise}/>
         <LateCount office={office} promise={game.promise}/>
       </dl>
+      <Breakdown office={office} month={month} promise={game.promise}/>
     </div>
   </section>
 }

@@ -1,0 +1,49 @@
+.breakdown {
+  container-type: inline-size;
+  display: grid;
+  grid-template-columns: minmax(0, 1fr);
+  gap: 0.3rem;
+  margin-top: 0.6rem;
+}
+
+.breakdown :global(th), .breakdown :global(td), .breakdown :global(tr) { background: var(--sheet) }
+.breakdown :global(tbody tr:last-child td) { font-weight: 700 }
+
+/* Cards would part the counts that are here to be compared. So they keep their columns, and a row's
+   share and wait go on lines below them. */
+@container (width < 41rem) {
+  .breakdown :global(table), .breakdown :global(thead), .breakdown :global(tbody) {
+    display: block;
+    min-width: 0;
+  }
+
+  .breakdown :global(tr) {
+    display: grid;
+    grid-template-columns: 1.25fr 1.1fr 1fr 0.9fr 1.25fr;
+    align-items: end;
+    gap: 0.2rem 0;
+    height: auto;
+    padding-block: 0.5rem;
+    border-bottom: 1px solid var(--line);
+  }
+
+  .breakdown :global(th), .breakdown :global(td) {
+    width: auto;
+    min-width: 0;
+    height: auto;
+    padding: 0;
+    border: 0;
+    box-shadow: none;
+    white-space: normal;
+  }
+
+  .breakdown :global(th:nth-child(5)) { padding-left: 0.5rem }
+  .breakdown :global(td:first-child) { font-weight: 700 }
+  .breakdown :global(th:nth-child(n + 6)) { position: absolute; clip-path: inset(50%) }
+
+  .breakdown :global(td:nth-child(n + 6)) { grid-column: 1 / -1; display: block; text-align: start }
+
+  .breakdown :global(td::before) { font-weight: 400; color: var(--soft-ink) }
+  .breakdown :global(td:nth-child(6)::before) { content: "Share: " / "" }
+  .breakdown :global(td:nth-child(7)::before) { content: "Eventual wait: " / "" }
+}

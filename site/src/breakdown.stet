@@ -1,0 +1,57 @@
+// A month's applicants against the promise, by the kind of their case.
+import fields
+import extra/data_table { column }
+import ./calendar { Month }
+import ./lens { Measure, eventual_reading }
+import ./measures { Cohort }
+import ./office { Difficulty, Office }
+import ./percentage { cohort_share }
+import ./promise { Promise, Standing }
+
+data Row {
+  kind: Text,
+  applied: Int,
+  in_time: Int,
+  late: Int,
+  undecided: Int,
+  share: Text,
+  eventual: Text,
+}
+
+Row is fields.Fields
+
+fn row_for(cohort: Cohort, office: Office, promise: Promise) -> Row {
+  tally = promise.tally(office, cohort)
+  Row {
+    kind: cohort.kind?.label else "All",
+    applied: tally.applied,
+    in_time: tally.in_time,
+    late: tally.late,
+    undecided: tally.undecided,
+    share: cohort_share(office, cohort, promise).in_words(),
+    eventual: eventual_reading(office, cohort).in_words(),
+  }
+}
+
+// The rows can't be sorted, since the last is the sum of the others.
+const columns: List<data_table.Column> = [
+  column("kind", "Kind", sortable: false),
+  column("applied", "Applied", sortable: false),
+  column("in_time", Standing.in_time.label, sortable: false),
+  column("late", Standing.late.label, sortable: false),
+  column("undecided", Standing.undecided.label, sortable: false),
+  column("share", "Share", sortable: false, numeric: true),
+  column("eventual", Measure.eventual.label, sortable: false, numeric: true),
+]
+
+pub view Breakdown(office: Office, month: Month, promise: Promise) {
+  live cohorts = Difficulty.all.map(kind => Cohort { month, kind }) + [Cohort { month }]
+  live rows = @cohorts.map(cohort => row_for(cohort, office, promise))
+  live table = data_table.table(@rows, row => row.kind, columns)
+  live title = "{month.label}’s applicants, by kind of case"
+
+  <div class="breakdown">
+    <p class="kicker">{@title}</p>
+    <data_table.Table table={@table} label={@title} cards={false}/>
+  </div>
+}
