@@ -15,6 +15,7 @@
   --highlighter: light-dark(#fdf3c8, #393623);
   --strip: light-dark(#f3c738, #e8c552);
   --strip-rest: light-dark(#55524b, #62666e);
+  --late: light-dark(#08090b, #ffffff);
   --good: light-dark(#27693f, #7fce9b);
 
   /* The headline has the color of closed cases, and the open age that of open ones. */

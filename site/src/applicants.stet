@@ -3,6 +3,7 @@ import ./bars { Bar }
 import ./calendar { rough_date }
 import ./lens { days_in_words }
 import ./office { Application, Difficulty }
+import ./promise { Promise }
 
 // The two sizes have no common factor, so the first 17 × 13 applicants all have different names.
 const given_names: List<Text> = [
@@ -35,4 +36,8 @@ pub fn request_of(application: Application) -> Text {
 pub fn outcome_of(bar: Bar) -> Text {
   days = days_in_words(bar.days)
   if bar.is_open { "Still waiting after {days}." } else { "Answered in {days}." }
+}
+
+pub fn standing_of(bar: Bar, promise: Promise) -> Text {
+  "{promise.standing(bar).label}, on a promise of {promise.days} days."
 }

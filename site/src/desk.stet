@@ -7,7 +7,7 @@ import ./game
 import ./history { History }
 import ./lens { Lens, Measure, Side }
 import ./office { Office, Order }
-import ./pile_chart { Ledger, PileChart }
+import ./pile_chart { LateKey, Ledger, PileChart }
 import ./promise_panel { PromisePanel }
 import ./readout { Readout }
 import ./scale { Scale }
@@ -130,7 +130,8 @@ view Dashboard(office: Office, scale: Scale, month: Month) {
         <p class="kicker today">{date_in_words(office.today)}</p>
         <Ledger office={office}/>
       </div>
-      <PileChart office={office} scale={scale} lens={@lens} is_calm={true}/>
+      <PileChart office={office} scale={scale} lens={@lens} is_calm={true} promise={game.promise}/>
+      <LateKey/>
       <div class="choices">
         <SidePicker side={edit @side} lens={@lens} office={office}/>
         <label class="follow">

@@ -5,6 +5,7 @@ import ./office { Order }
 import ./playback { playback }
 import ./promise { Promise }
 import ./report
+import ./scale { scale_for }
 import ./tenure { Tenure }
 import ./year { Plan, last_day, office_on }
 
@@ -17,7 +18,9 @@ live plan = @tenure.plan()
 live shown = playback(@plan, last_day(@plan))
 
 pub live office = @shown.office
-pub live scale = @shown.scale
+
+// The promise is always in view.
+pub live scale = @shown.scale.covering(scale_for(0, @promise.days))
 
 // Until the reader picks a month, the desk keeps up with the calendar as far as the surge's peak.
 pub live desk_month =
@@ -41,7 +44,9 @@ task keep_in_address {
   restart on @tenure, @promise, router.url
 
   code = @tenure.code()
-  if code == (router.query("year") else "") and @promise.code() == router.query("promise") { return }
+  if code == (router.query("year") else "") and @promise.code() == router.query("promise") {
+    return
+  }
 
   (days, section) = (@promise.days, router.fragment())
   own: Href = if section.is_empty() {
@@ -51,7 +56,9 @@ task keep_in_address {
   }
 
   address = router.with_current_query(own)
-  router.replace(if @promise.code() is none { without("&promise={days}", address) } else { address })
+  router.replace(
+    if @promise.code() is none { without("&promise={days}", address) } else { address }
+  )
 }
 
 // The router can replace a parameter, but has no way to drop one. An address that's too odd to put

@@ -23,6 +23,17 @@ test "a bar and a measure's line stand at their heights on the grid" {
   expect days_at(tab, ".desk", tab.bounding_box(css(".desk .level")).y + 1.0) == 86.0
 }
 
+test "the promise's line stands at its height, even above the tallest bar" {
+  tab = if each(false, true) { open_office() } else { open_tab("/#office") }
+  for days in [90, 60] {
+    tab.click("{days} days")
+    line = tab.bounding_box(css(".desk .deadline"))
+    expect days_at(tab, ".desk", line.y + 1.0) == F64(days)
+    expect line.y > tab.bounding_box(css(".desk .plot")).y
+    expect tab.texts(css(".desk .deadline")) == ["Promise: {days} days"]
+  }
+}
+
 test "April's label lies under April's bars" {
   tab = open_office()
   label = tab.bounding_box(css(".desk .month", text: "Apr"))

@@ -39,3 +39,4 @@
 .leftward { left: auto; right: 0 }
 .outcome { color: var(--closed) }
 .open .outcome { color: var(--open) }
+.standing { font-weight: 700 }

@@ -1,10 +1,11 @@
 // Lies over a chart, and tells the story of the bar that's pointed at, tapped or reached by keys.
-import ./applicants { name_of, outcome_of, request_of }
+import ./applicants { name_of, outcome_of, request_of, standing_of }
 import ./bars { Bar }
+import ./promise { Promise }
 import ./scale { Scale }
 
 // `featured` is the bar to tell of while the reader has picked none.
-pub view Inspector(bars: List<Bar>, scale: Scale, featured: Int?) {
+pub view Inspector(bars: List<Bar>, scale: Scale, featured: Int?, promise: Promise?) {
   var picked: Int? = none
 
   live shown = if (@picked else featured) is some(number) { bars.get(number) } else { none }
@@ -41,7 +42,7 @@ pub view Inspector(bars: List<Bar>, scale: Scale, featured: Int?) {
     aria-valuemin="0"
     aria-valuemax={bars.size}
     aria-valuenow={(@shown?.application.number else -1) + 1}
-    aria-valuetext={if @shown is some(bar) { spoken(bar) } else { "None chosen" }}
+    aria-valuetext={if @shown is some(bar) { spoken(bar, promise) } else { "None chosen" }}
     on.pointermove={point(event)}
     on.click={point(event)}
     on.pointerleave={if not event.touch { @picked = none }}
@@ -49,15 +50,16 @@ pub view Inspector(bars: List<Bar>, scale: Scale, featured: Int?) {
     on.blur={@picked = none}
     on.keydown={press(event)}
   >
-    if @shown is some(bar) { <Callout bar={bar} scale={scale}/> }
+    if @shown is some(bar) { <Callout bar={bar} scale={scale} promise={promise}/> }
   </div>
 }
 
-fn spoken(bar: Bar) -> Text {
-  "{name_of(bar.application)}. {request_of(bar.application)} {outcome_of(bar)}"
+fn spoken(bar: Bar, promise: Promise?) -> Text {
+  story = "{name_of(bar.application)}. {request_of(bar.application)} {outcome_of(bar)}"
+  if promise is some(made) { "{story} {standing_of(bar, made)}" } else { story }
 }
 
-view Callout(bar: Bar, scale: Scale) {
+view Callout(bar: Bar, scale: Scale, promise: Promise?) {
   live across = scale.percent_to_middle(bar.application.number)
 
   <div class="pointer" style.left="{@across}%" style.bottom="{scale.percent_up(bar.days)}%">
@@ -65,6 +67,7 @@ view Callout(bar: Bar, scale: Scale) {
       <b>{name_of(bar.application)}</b>
       <span>{request_of(bar.application)}</span>
       <b class="outcome">{outcome_of(bar)}</b>
+      if promise is some(made) { <span class="standing">{standing_of(bar, made)}</span> }
     </div>
   </div>
 }

@@ -1,5 +1,5 @@
 import test_tabs { becomes_true, css, open_tab }
-import ./helpers { lurch, play, read, settle }
+import ./helpers { lurch, open_at, play, read, settle }
 
 with test_tabs
 
@@ -11,6 +11,7 @@ test "pointing at an open bar gives its wait so far, until the pointer leaves" {
     "Dora Whitlock",
     "Applied in early May for a street party, a simple case.",
     "Still waiting after 111 days.",
+    "Late, on a promise of 30 days.",
   ]
   tab.hover("Undo")
   expect read(tab, ".desk .callout").is_empty()
@@ -35,6 +36,40 @@ test "a tapped applicant stays, and goes if their month is undone" {
   tab.tap("Start over")
   settle()
   expect tab.count(css(".desk .callout")) == 0
+}
+
+test "a picked bar says how it stands, on each side of the promised day" {
+  (query, number, name, outcome, standing) = each(
+    ("year=ooo", 81, "Nikhil Moreau", "Still waiting after 30 days.", "Late, on a promise of 30"),
+    (
+      "year=ooo",
+      82,
+      "Olga Tanaka",
+      "Still waiting after 29 days.",
+      "Can’t tell yet, on a promise of 30",
+    ),
+    (
+      "year=oooooo&promise=60",
+      91,
+      "Gwen Okafor",
+      "Answered in 60 days.",
+      "In time, on a promise of 60",
+    ),
+    (
+      "year=oooooo&promise=60",
+      93,
+      "Ines Haddad",
+      "Answered in 61 days.",
+      "Late, on a promise of 60",
+    ),
+  )
+  tab = open_at(query)
+  chart = css(".desk .inspector")
+  (left, bar) = (tab.bounding_box(chart).x, tab.bounding_boxes(css(".desk .bar"))[number])
+  tab.point_at(chart, bar.x - left + bar.width / 2.0, 50.0)
+  expect read(tab, ".desk .callout b") == [name, outcome]
+  expect read(tab, ".desk .standing") == ["{standing} days."]
+  expect tab.attribute(chart, "aria-valuetext")?.ends_with("{outcome} {standing} days.") == true
 }
 
 test "the page opens on whoever has waited longest" {

@@ -1,9 +1,9 @@
 // The office has one clerk, who works on one application at a time.
 
 pub table Difficulty | label: Str | days_of_work: Int {
-  simple | "Simple" | 1
-  routine | "Routine" | 2
-  tangled | "Tangled" | 5
+  simple             | "Simple"   | 1
+  routine            | "Routine"  | 2
+  tangled            | "Tangled"  | 5
 }
 
 // Which application the clerk takes next.

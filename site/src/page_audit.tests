@@ -90,6 +90,17 @@ test "every bar is drawn at its own place and height, and marked if it's open" {
   }
 }
 
+test "just the late bars are striped, from foot to top" {
+  set_time_limit(2m)
+  (tab, model, today) = open_year("oeonnoe")
+  late = model.received(today).filter(case => case.standing(today, 30) == "Late")
+  expect tab.count(css(".desk .stripes")) == late.size
+  for case in late {
+    stripes = css(".desk .bar[x='{case.number}.13'] + .stripes")
+    expect tab.attribute(stripes, "d") == "M {case.number}.5 0 v -{case.waited(today)}"
+  }
+}
+
 fn outcome(case: Case, day: Int) -> Text {
   days = spell(case.waited(day))
   if case.is_open(day) { "Still waiting after {days}." } else { "Answered in {days}." }
@@ -122,6 +133,7 @@ fn audit_promise(tab: BrowserTab, model: Model, day: Int, month: Int, promise: I
     model.month_share(day, month, promise),
     "{if late == 0 { "none" } else { "{late}" }} of the {waiting.size} waiting",
   ]
+  expect tab.count(css(".desk .stripes")) == how_many("Late", model.received(day), day, promise)
   expect read(tab, ".breakdown tbody tr").map(row => Text(row.cut(' ').1 else ""))
     == model.breakdown(day, month, promise)
 }

@@ -19,6 +19,8 @@ svg {
 .bar { fill: var(--closed) }
 .open .bar { fill: var(--open) }
 
+.stripes { stroke: var(--late); stroke-width: 0.74 }
+
 .trail {
   stroke: var(--open);
   stroke-width: 1.5;
@@ -67,6 +69,43 @@ svg {
   color: var(--sheet);
   font: 700 0.8rem/1.2 var(--font-sans);
 }
+
+/* The label is on the right, where the newest bars can't yet have reached the line. */
+.deadline {
+  position: absolute;
+  inset-inline: 0;
+  margin-bottom: -1px;
+  border-top: 2px solid var(--ink);
+  box-shadow: 0 1px var(--sheet), 0 -1px var(--sheet);
+  pointer-events: none;
+}
+
+.deadline span {
+  position: absolute;
+  right: 0;
+  bottom: 2px;
+  width: 4.3em;
+  padding-bottom: 0.1em;
+  background: color-mix(in srgb, var(--sheet) 85%, transparent);
+  font: 700 clamp(0.68rem, 2.8vw, 0.8rem)/1.1 var(--font-sans);
+  text-align: end;
+}
+
+.deadline span, .calm :global(.inspector) { z-index: 1 }
+
+.late-key { margin: 0; font: clamp(0.75rem, 3vw, 0.875rem)/1.4 var(--font-sans) }
+
+.sample {
+  display: inline-block;
+  width: 0.4em;
+  height: 14px;
+  margin-right: 0.15em;
+  vertical-align: -3px;
+  forced-color-adjust: none;
+  background: repeating-linear-gradient(var(--late) 0 2px, transparent 2px 6px) var(--closed);
+}
+
+.sample.open { margin-right: 0.4em; background-color: var(--open) }
 
 .months { display: flex }
 

@@ -3,10 +3,14 @@ import ./gridlines { Gridlines }
 import ./inspector { Inspector }
 import ./lens { Lens }
 import ./office { Office }
+import ./promise { Promise }
 import ./scale { Scale }
 
 // The dots above an open bar take this much of the chart's height.
 const trail_share = 0.045
+
+// A late bar has a stripe at each step of this much.
+const stripe_share = 0.04
 
 // The drawing's own units are applications across and days up. A calm chart highlights a bar with a
 // strip under its foot, and not a wash behind it.
@@ -16,14 +20,17 @@ pub view PileChart(
   lens: Lens? = none,
   featured: Int? = none,
   is_calm: Bool = false,
+  promise: Promise? = none,
 ) {
   live bars = bars_of(office)
+  live stripe = scale.days * stripe_share
 
   <div class="pile" class.has-lens={lens is not none} class.calm={is_calm}>
     <div class="plot">
       <svg
         viewBox="0 {-scale.days} {scale.columns} {scale.days}"
         preserveAspectRatio="none"
+        stroke-dasharray="{@stripe * 0.3} {@stripe * 0.7}"
         role="img"
         aria-label="A bar for each of {office.received.size} applications, as tall as its wait"
       >
@@ -32,19 +39,21 @@ pub view PileChart(
             bar={bar}
             is_highlighted={lens?.highlights(bar, office.today) else false}
             is_calm={is_calm}
+            is_late={promise?.standing(bar) == :late}
             trail={scale.days * trail_share}
           />
         }
       </svg>
       <Gridlines scale={scale}/>
+      if promise is some(made) { <PromiseLine promise={made} scale={scale}/> }
       if lens is some(chosen) { <Level lens={chosen} office={office} scale={scale}/> }
-      <Inspector bars={@bars} scale={scale} featured={featured}/>
+      <Inspector bars={@bars} scale={scale} featured={featured} promise={promise}/>
     </div>
     <MonthAxis office={office} scale={scale}/>
   </div>
 }
 
-view Column(bar: Bar, is_highlighted: Bool, is_calm: Bool, trail: F64) {
+view Column(bar: Bar, is_highlighted: Bool, is_calm: Bool, is_late: Bool, trail: F64) {
   live left = F64(bar.application.number)
 
   <g class="column" class.open={bar.is_open} class.highlighted={is_highlighted}>
@@ -54,6 +63,7 @@ view Column(bar: Bar, is_highlighted: Bool, is_calm: Bool, trail: F64) {
       <rect class="highlight" x={@left} y="-100%" width="1" height="100%"/>
     }
     <rect class="bar" x={@left + 0.13} y={-bar.days} width="0.74" height={bar.days}/>
+    if is_late { <path class="stripes" d="M {@left + 0.5} 0 v {-bar.days}"/> }
     if bar.is_open {
       <path class="trail" d="M {@left + 0.5} {-bar.days} v {-trail}"/>
     }
@@ -73,6 +83,16 @@ view Level(lens: Lens, office: Office, scale: Scale) {
       <span>{@reading.in_words()}</span>
     </div>
   }
+}
+
+view PromiseLine(promise: Promise, scale: Scale) {
+  <div class="deadline" style.bottom="{scale.percent_up(promise.days)}%">
+    <span>"Promise: {promise.days} days"</span>
+  </div>
+}
+
+pub view LateKey() {
+  <p class="late-key"><i class="sample"></i><i class="sample open"></i>"Striped bars are late"</p>
 }
 
 view MonthAxis(office: Office, scale: Scale) {

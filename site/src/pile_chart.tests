@@ -20,3 +20,13 @@ test "the desk highlights with a strip under each bar, and only the story has a 
   settle()  // The story plays on to its last passage.
   expect tab.count(css(".stage .highlight")) == 14
 }
+
+test "only the desk's chart shows the promise" {
+  tab = open_tab("/?year=nnnnnn&promise=14")
+  tab.set_frame_rate(2)
+  settle()
+  expect tab.count(css(".stage .callout")) == 1 and tab.count(css(".standing")) == 0
+  for part in [".deadline", ".stripes", ".late-key"] {
+    expect tab.count(css(part)) == tab.count(css(".desk {part}")) > 0
+  }
+}

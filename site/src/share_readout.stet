@@ -39,7 +39,9 @@ pub view LateCount(office: Office, promise: Promise) {
       if office.open.is_empty() {
         "nobody is waiting"
       } else {
-        <b>if @late == 0 { "none" } else { "{@late}" }</b>
+        <b>
+          if @late == 0 { "none" } else { "{@late}" }
+        </b>
         " of the {office.open.size} waiting"
       }
     </dd>
