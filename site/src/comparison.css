@@ -20,18 +20,25 @@
 .rival {
   display: grid;
   grid-template: subgrid / minmax(0, 1fr);
-  grid-row: span 4;
+  grid-row: span 5;
   gap: 0.7rem;
 }
 
 figcaption { margin: 0; color: var(--ink) }
 figcaption p { margin: 0.3rem 0 0; font-size: 0.9rem; color: var(--soft-ink) }
 
-.rival :global(.meaning) { display: none }
+.rival :global(.meaning), .rival :global(.whom) { display: none }
 .rival :global(.figure) { --size: clamp(1.5rem, 3vw, 2rem) }
 
+.in-time dl {
+  display: grid;
+  grid-template-columns: minmax(6.2rem, 1fr) minmax(0, 2fr);
+  gap: clamp(0.4rem, 2vw, 1.5rem);
+  margin: 0.4rem 0 0;
+}
+
 .not-yet {
-  grid-row: span 3;
+  grid-row: span 4;
   display: grid;
   place-content: center;
   min-height: 8rem;

@@ -6,6 +6,7 @@ import ./office { Office, Order }
 import ./pile_chart { Ledger, PileChart }
 import ./readout { Readout }
 import ./scale { Scale, scale_to_fit }
+import ./share_readout { Shares }
 import ./tenure { Tenure }
 import ./year { office_on }
 
@@ -15,7 +16,8 @@ pub view Comparison() {
       <h2>"Same pile, four offices"</h2>
       <p>
         "These offices get the same applications on the same days, and have the same clerk. Three "
-        "keep to one order from March on, and the fourth is yours. They’re drawn to one scale."
+        "keep to one order from March on, and the fourth is yours. They’re drawn to one scale. "
+        "All four make your promise, and follow the month that you pick at your desk."
       </p>
     </header>
     <Rivals/>
@@ -76,11 +78,17 @@ table character(order: Order) -> Str {
 }
 
 view Portrait(office: Office, scale: Scale) {
+  live followed = game.chosen_month else :april
+
   <div class="readouts">
     for measure in Measure.all {
-      <Readout measure={measure} office={office} month={:april}/>
+      <Readout measure={measure} office={office} month={@followed}/>
     }
   </div>
   <PileChart office={office} scale={scale}/>
   <Ledger office={office}/>
+  <div class="in-time">
+    <p class="kicker">"Answered within {game.promise.days} days"</p>
+    <dl><Shares office={office} month={@followed} promise={game.promise}/></dl>
+  </div>
 }

@@ -1,5 +1,5 @@
 import test_tabs { css, wait }
-import ./helpers { lurch, play, read, settle }
+import ./helpers { lurch, open_at, play, read, settle }
 import ./measures { headline }
 import ./verdict
 
@@ -36,6 +36,23 @@ test "the reader's office has no final wait for April while its bars are growing
   tab.set_frame_rate(2)
   settle()
   expect read(tab, ".yours .figure") == ["63 days", "30 days", "35 days"]
+}
+
+test "the four offices give both shares, for the month that's picked at the desk" with test_tabs {
+  tab = open_at("year=oooonn")
+  tab.type("Follow applicants from", "May")
+  expect read(tab, ".yours .name")[2] == "May’s applicants"
+  expect read(tab, ".yours dt") == ["Reported share", "May’s share"]
+  expect read(tab, ".rival .amount") == ["0%", "0%", "100%", "70%", "78%", "80%", "100%", "0%"]
+  tab.type("Month to compare", "3")
+  expect read(tab, ".rival .measure-eventual .amount") == List.filled(4, Text("too early to say"))
+}
+
+test "they follow April until a month is picked, though the desk hasn't got that far"
+    with test_tabs {
+  tab = open_at("")
+  expect tab.value("Follow applicants from") == "february"
+  expect read(tab, ".rival .measure-eventual dt") == List.filled(3, Text("April’s share"))
 }
 
 test "what's said of each order is true wherever the slider is" {

@@ -116,6 +116,7 @@ test "Undo straight after starting over brings back the year, and then drops a m
   expect tab.address() == "/?year=ooneoo"
   expect read(tab, ".desk .ledger") == ["143 received = 116 closed + 27 still open"]
   expect tab.count(css(".checklist .done")) == 3
+  tab.type("Follow applicants from", "April")  // The four offices follow this too.
   expect read(tab, parts) == before
 
   tab.click("Undo")

@@ -13,3 +13,10 @@ details {
 }
 
 .aside { margin-top: 0.75rem }
+
+/* Where the rows aren't cards, words wrap before the table scrolls, or the shares would be out of
+   sight on a small laptop. */
+@media (width > 48rem) {
+  details :global(:is(th, td)) { min-width: 0; padding-inline: 0.3rem; white-space: normal }
+  details :global(:is(th, td):nth-child(9)) { padding-left: 1.5vw }
+}

@@ -3,12 +3,16 @@ import fields
 import extra/data_table { column }
 import ./game
 import ./lens { Measure }
+import ./measures { Cohort }
+import ./percentage { cohort_share, reported_share }
+import ./promise { Promise }
 import ./report { Report }
 import ./series { reading_in }
 import ./office { Office }
 import ./share { ShareButton }
 import ./trend_chart { TrendChart }
 import ./verdict_card { Stamp }
+import ./year { Plan, office_on }
 
 pub view History() {
   <section class="history sheet stack">
@@ -31,11 +35,13 @@ data Entry {
   open_age: Text,
   eventual: Text,
   verdict: Text,
+  reported_share: Text,
+  own_share: Text,
 }
 
 Entry is fields.Fields
 
-fn entry_for(report: Report, office: Office) -> Entry {
+fn entry_for(report: Report, office: Office, plan: Plan, promise: Promise) -> Entry {
   Entry {
     month: report.month.label,
     order: report.order.label,
@@ -46,6 +52,8 @@ fn entry_for(report: Report, office: Office) -> Entry {
     open_age: reading_in(report, :open_age, office).in_words(),
     eventual: reading_in(report, :eventual, office).in_words(),
     verdict: report.verdict.label,
+    reported_share: reported_share(office_on(report.month.end(), plan), promise).in_words(),
+    own_share: cohort_share(office, Cohort { month: report.month }, promise).in_words(),
   }
 }
 
@@ -60,10 +68,14 @@ const columns: List<data_table.Column> = [
   column("open_age", Measure.open_age.label, sortable: false, numeric: true),
   column("eventual", Measure.eventual.label, sortable: false, numeric: true),
   column("verdict", "Verdict", sortable: false),
+  column("reported_share", "Reported share", sortable: false, numeric: true),
+  column("own_share", "Month’s share", sortable: false, numeric: true),
 ]
 
 view Books() {
-  live entries = game.reports.map(report => entry_for(report, game.reported_office))
+  live entries = game.reports.map(
+    report => entry_for(report, game.reported_office, game.reported_plan, game.promise)
+  )
   live table = data_table.table(@entries, entry => entry.month, columns)
 
   <data_table.Table table={@table} label="Monthly reports">
@@ -79,6 +91,8 @@ view Books() {
   </data_table.Table>
   <p class="aside">
     "Received and closed count from the start of the year. The eventual wait is for those who "
-    "applied in that month, as far as it’s known today."
+    "applied in that month, as far as it’s known today, and so is the month’s share. The reported "
+    "share is as it stood at that month’s end. Both shares are for a promise of "
+    "{game.promise.days} days, and neither changes a verdict."
   </p>
 }

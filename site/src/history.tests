@@ -1,5 +1,5 @@
-import test_tabs { css, open_tab, role }
-import ./helpers { lurch, play, read, settle }
+import test_tabs { BrowserTab, css, open_tab, role }
+import ./helpers { lurch, open_at, play, read, settle }
 
 with test_tabs
 
@@ -29,20 +29,20 @@ test "the books balance, and a floor becomes a final wait when the last case clo
   tab = play(lurch)
   tab.click("Open the office’s books")
   expect read(tab, ".history tbody tr") == [
-    "January Oldest first 13 13 0 4 days no one to count 4 days Nothing to compare yet",
-    "February Oldest first 27 27 0 3 days no one to count 3 days Headline down",
-    "March Oldest first 50 41 9 7 days 7 days 10 days Headline up",
-    "April Oldest first 81 56 25 18 days 13 days 35 days Worse on both counts",
-    "May Oldest first 101 71 30 34 days 24 days at least 85 days Worse on both counts",
-    "June Oldest first 115 87 28 48 days 30 days at least 76 days Worse on both counts",
-    "July Newest first 129 99 30 8 days 56 days at least 14 days Misleading improvement",
-    "August Newest first 143 113 30 5 days 86 days 5 days Misleading improvement",
+    "January Oldest first 13 13 0 4 days no one to count 4 days Nothing to compare yet 100% 100%",
+    "February Oldest first 27 27 0 3 days no one to count 3 days Headline down 100% 100%",
+    "March Oldest first 50 41 9 7 days 7 days 10 days Headline up 100% 100%",
+    "April Oldest first 81 56 25 18 days 13 days 35 days Worse on both counts 100% 35%",
+    "May Oldest first 101 71 30 34 days 24 days at least 85 days Worse on both counts 33% 0%",
+    "June Oldest first 115 87 28 48 days 30 days at least 76 days Worse on both counts 0% 0%",
+    "July Newest first 129 99 30 8 days 56 days at least 14 days Misleading improvement 91% 78%",
+    "August Newest first 143 113 30 5 days 86 days 5 days Misleading improvement 100% 100%",
   ]
 
   tab.click("Oldest first")
   settle()
   expect read(tab, ".history tbody tr")[4]
-    == "May Oldest first 101 71 30 34 days 24 days 94 days Worse on both counts"
+    == "May Oldest first 101 71 30 34 days 24 days 94 days Worse on both counts 33% 0%"
 }
 
 test "a dot that covers another gives both of their figures, by name" {
@@ -58,4 +58,37 @@ test "a dot that covers another gives both of their figures, by name" {
     tab.hover(css(".trend .measure-eventual .dot[data-tip^={month}]"))
     expect tab.texts(role(:tooltip)) == ["{month} {figures}"]
   }
+}
+
+fn open_books(query: Str) -> BrowserTab {
+  tab = open_at(query)
+  tab.click("Open the office’s books")
+  tab
+}
+
+fn reported_shares(tab: BrowserTab) -> List<Text> { read(tab, ".history td:nth-child(10)") }
+fn own_shares(tab: BrowserTab) -> List<Text> { read(tab, ".history td:nth-child(11)") }
+
+test "the books give a reported share as it was, and a month's own as it's known today" {
+  tab = open_books("year=oooooo&promise=60")
+  expect read(tab, ".history th")[9..] == ["Reported share", "Month’s share"]
+  expect reported_shares(tab)[6..] == ["66%", "7%"]
+  expect own_shares(tab)[4] == "75%"
+}
+
+test "a range in the books becomes one figure, and Undo brings it back" {
+  tab = open_books("year=nn")
+  tab.click("Newest first")
+  settle()
+  expect own_shares(tab)[3] == "41%"
+  tab.click("Undo")
+  settle()
+  expect own_shares(tab)[3] == "between 38% and 94%"
+}
+
+test "a promise that's always reported as kept changes no stamp, and the year can end on a range" {
+  tab = open_books("year=oooooooooo&promise=90")
+  expect reported_shares(tab) == List.filled(12, Text("100%"))
+  expect own_shares(tab)[10..] == ["between 38% and 100%", "between 0% and 100%"]
+  expect read(tab, ".stamp") == read(open_books("year=oooooooooo"), ".stamp")
 }

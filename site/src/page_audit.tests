@@ -45,8 +45,10 @@ test "between them, these years earn every verdict" {
 
 test "the books and the year's chart agree with the model" {
   set_time_limit(2m)
-  code = each(years)
+  year = each(0..years.size)
+  (code, promise) = (years[year], promises[year % promises.size])
   (tab, model, today) = open_year(code)
+  tab.click("{promise} days")
   tab.click("Open the office’s books")
 
   var rows = List<Text>(), flagged = List<Text>()
@@ -54,7 +56,10 @@ test "the books and the year's chart agree with the model" {
     (name, end) = (month_names[month], 30 * month + 30)
     counts = "{model.received(end).size} {model.closed(end).size} {model.open(end).size}"
     figures = model.figures(end, month)[..2] + [model.eventual_wait(today, month)]
-    rows.push("{name} {order_name(letter)} {counts} {figures.join(" ")} {model.verdict(end)}")
+    shares = "{model.reported_share(end, promise)} {model.month_share(today, month, promise)}"
+    rows.push(
+      "{name} {order_name(letter)} {counts} {figures.join(" ")} {model.verdict(end)} {shares}"
+    )
     if model.verdict(end) == "Misleading improvement" { flagged.push(name.first_bytes(3)) }
 
     // Whichever of a month's dots is on top, its tip has all three figures.
@@ -169,6 +174,18 @@ test "the four offices agree with the model, wherever the slider is" {
     tab.type("Month to compare", "{month}")
     expect read(tab, ".rival .figure") == models.flat_map(model => model.figures(end, 3))
     expect read(tab, ".rival .ledger") == models.map(model => ledger(model, end))
+    expect read(tab, ".rival .amount")
+      == models.flat_map(model => [model.reported_share(end, 30), model.month_share(end, 3, 30)])
+  }
+
+  for (month, promise) in [(0, 30), (5, 14), (8, 60), (11, 90)] {
+    tab.type("Follow applicants from", month_names[month])
+    tab.click("{promise} days")
+    expect read(tab, ".rival .figure") == models.flat_map(model => model.figures(360, month))
+    expect read(tab, ".rival .amount") == models.flat_map(model => [
+      model.reported_share(360, promise),
+      model.month_share(360, month, promise),
+    ])
   }
 }
 
@@ -264,6 +281,8 @@ fn audit_months_played(tab: BrowserTab, code: Str) {
   expect tab.count(css(".trend .line.measure-eventual .dot")) == months
   expect read(tab, ".history tbody tr > :nth-child(8)")
     == List.filled_by(months, month => model.eventual_wait(today, month))
+  expect read(tab, ".history tbody tr > :nth-child(11)")
+    == List.filled_by(months, month => model.month_share(today, month, 30))
   expect read(tab, ".yours .figure") == if today < 150 { [] } else { model.figures(150, 3) }
   if not code.is_empty() { expect read(tab, ".boast") == [spell(model.headline(today))] }
 }
