@@ -3,31 +3,41 @@ import ./calendar { Month }
 import ./lens { Measure, days_in_words, people, reading_of }
 import ./measures { Cohort, applied_in, eventual_wait, headline, open_age }
 import ./office { Office }
+import ./percentage { cohort_share, reported_share }
+import ./promise { Promise }
 
-pub fn notice(measure: Measure, office: Office) -> Text {
+pub fn notice(measure: Measure, office: Office, promise: Promise) -> Text {
   match measure {
-    :headline => about_closed(office)
-    :open_age => about_open(office)
-    :eventual => about_months(office)
+    :headline => about_closed(office, promise)
+    :open_age => about_open(office, promise)
+    :eventual => about_months(office, promise)
   }
 }
 
-fn about_closed(office: Office) -> Text {
+fn about_closed(office: Office, promise: Promise) -> Text {
   recent = headline(office) else return "We answered nobody in the last 30 days."
   "We answered {people(recent.cases)} in the last 30 days. "
-    + "They had waited {days_in_words(recent.rounded())} on average."
+    + "They had waited {days_in_words(recent.rounded())} on average, "
+    + "and {reported_share(office, promise).in_words()} were answered within {promise.days} days."
 }
 
-fn about_open(office: Office) -> Text {
+fn about_open(office: Office, promise: Promise) -> Text {
   ages = office.open.map(application => office.age(application))
   longest = ages.max() else return "Nobody is waiting for an answer."
   "We have yet to answer {people(ages.size)}. "
     + "So far they have waited {reading_of(open_age(office)).in_words()} on average, "
-    + "and the longest has waited {days_in_words(longest)}."
+    + "and the longest has waited {days_in_words(longest)}. "
+    + "{how_many_are_late(promise.late_in_pile(office))} on our promise of {promise.days} days."
 }
 
-fn about_months(office: Office) -> Text {
-  months_to_tell_of(office).filter_map(month => about_month(office, month)).join(" ")
+table how_many_are_late(late: Int) -> Text {
+  0    => "None of them is late yet"
+  1    => "1 of them is already late"
+  else => "{late} of them are already late"
+}
+
+fn about_months(office: Office, promise: Promise) -> Text {
+  months_to_tell_of(office).filter_map(month => about_month(office, month, promise)).join(" ")
 }
 
 // Returns the first month that's unfinished, and the one before it. The latest finished month
@@ -50,13 +60,17 @@ spec fn is_overdue(month: Month, office: Office) -> Bool {
   month.end() <= office.today and applied_in(Cohort { month }, office.open) > 0
 }
 
-fn about_month(office: Office, month: Month) -> Text? {
+fn about_month(office: Office, month: Month, promise: Promise) -> Text? {
   reading = Measure.eventual.read(office, month)
-  match reading {
+  wait = match reading {
     :days(_) =>
       "Everyone who applied in {month.label} has an answer, after {reading.in_words()} on average."
     :at_least(_) =>
       "We haven’t finished with {month.label}, whose average will be {reading.in_words()}."
-    :nobody | :too_early => none
+    :nobody | :too_early => return none
   }
+
+  share = cohort_share(office, Cohort { month }, promise)
+  verb = if share is :between(_, _) { "will have been" } else { "were" }
+  "{wait} Of {month.label}’s applicants, {share.in_words()} {verb} answered within {promise.days} days."
 }

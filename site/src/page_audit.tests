@@ -189,21 +189,43 @@ test "the four offices agree with the model, wherever the slider is" {
   }
 }
 
+fn share_sentence(model: Model, day: Int, month: Int, promise: Int) -> Text {
+  share = model.month_share(day, month, promise)
+  verb = if share.starts_with("between") { "will have been" } else { "were" }
+  "Of {month_names[month]}’s applicants, {share} {verb} answered within {promise} days."
+}
+
 test "the notices agree with the model, and call a month finished only if it is" {
-  (tab, model, today) = open_year(each(years))
+  set_time_limit(2m)
+  year = each(0..years.size)
+  (tab, model, today) = open_year(years[year])
+  promise = promises[(year + 2) % promises.size]
+  tab.click("{promise} days")
   longest = model.open(today)[0]
   unfinished = longest.arrived / 30
+  reported = model.reported_share(today, promise)
+  late = match how_many("Late", model.open(today), today, promise) {
+    0 => "None of them is late yet"
+    1 => "1 of them is already late"
+    count => "{count} of them are already late"
+  }
+
   expect read(tab, ".boast") == [spell(model.headline(today))]
+  expect read(tab, ".notice .kept") == ["{reported} answered within {promise} days"]
   expect read(tab, ".notice dd") == [
     "We answered {model.just_closed(today).size} people in the last 30 days. "
-      + "They had waited {spell(model.headline(today))} on average.",
+      + "They had waited {spell(model.headline(today))} on average, "
+      + "and {reported} were answered within {promise} days.",
     "We have yet to answer {model.open(today).size} people. "
       + "So far they have waited {spell(model.open_age(today))} on average, "
-      + "and the longest has waited {spell(longest.waited(today))}.",
+      + "and the longest has waited {spell(longest.waited(today))}. "
+      + "{late} on our promise of {promise} days.",
     "Everyone who applied in {month_names[unfinished - 1]} has an answer, "
       + "after {model.eventual_wait(today, unfinished - 1)} on average. "
+      + "{share_sentence(model, today, unfinished - 1, promise)} "
       + "We haven’t finished with {month_names[unfinished]}, "
-      + "whose average will be {model.eventual_wait(today, unfinished)}.",
+      + "whose average will be {model.eventual_wait(today, unfinished)}. "
+      + share_sentence(model, today, unfinished, promise),
   ]
 }
 

@@ -35,6 +35,9 @@ h3 { margin-bottom: 1.1rem; font-family: var(--font-sans) }
   color: var(--closed);
 }
 
+.kept { margin-top: 1.1rem }
+.kept b { font: 600 clamp(1.8rem, 4vw, 2.8rem)/1.1 var(--font-heading); color: var(--closed) }
+
 dl { display: grid; grid-template-columns: 1fr; gap: 1.1rem }
 dl div { display: block }
 dt { font-size: inherit; font-weight: 700; color: var(--measure) }

@@ -5,6 +5,7 @@ import ./game
 import ./lens { Measure, reading_of }
 import ./measures { headline }
 import ./notice { notice }
+import ./percentage { reported_share }
 import ./scenes { Scene }
 
 pub view Portal() {
@@ -28,13 +29,17 @@ pub view Portal() {
       <Notice caption="What it says">
         <p>"Average processing time"</p>
         <p class="boast">{reading_of(headline(@office)).in_words()}</p>
+        <p class="kept">
+          <b>{reported_share(@office, game.promise).in_words()}</b>
+          " answered within {game.promise.days} days"
+        </p>
       </Notice>
       <Notice caption="What it could say">
         <dl>
           for measure in Measure.all {
             <div class="measure-{measure.name}">
               <dt>{heading(measure)}</dt>
-              <dd>{notice(measure, @office)}</dd>
+              <dd>{notice(measure, @office, game.promise)}</dd>
             </div>
           }
         </dl>

@@ -1,5 +1,5 @@
 import test_tabs
-import ./helpers { play, read }
+import ./helpers { open_at, play, read }
 
 with test_tabs
 
@@ -9,9 +9,9 @@ test "until the reader has run a month, the notices are about the story's office
     == ["Both notices are true of the office in the story (end of August)."]
   expect read(tab, ".boast") == ["5 days"]
   expect read(tab, ".notice dd") == [
-    "We answered 14 people in the last 30 days. They had waited 5 days on average.",
-    "We have yet to answer 30 people. So far they have waited 86 days on average, and the longest has waited 111 days.",
-    "Everyone who applied in April has an answer, after 35 days on average. We haven’t finished with May, whose average will be at least 85 days.",
+    "We answered 14 people in the last 30 days. They had waited 5 days on average, and 100% were answered within 30 days.",
+    "We have yet to answer 30 people. So far they have waited 86 days on average, and the longest has waited 111 days. 30 of them are already late on our promise of 30 days.",
+    "Everyone who applied in April has an answer, after 35 days on average. Of April’s applicants, 35% were answered within 30 days. We haven’t finished with May, whose average will be at least 85 days. Of May’s applicants, 0% were answered within 30 days.",
   ]
 }
 
@@ -22,7 +22,17 @@ test "the reader's notice doesn't skip a buried month for a later one that's fin
   expect read(tab, "#portal .aside") == ["Both notices are true of your office (end of December)."]
   expect read(tab, ".boast") == ["47 days"]
   expect read(tab, ".notice dd")[1..] == [
-    "We have yet to answer 24 people. So far they have waited 271 days on average, and the longest has waited 298 days.",
-    "Everyone who applied in February has an answer, after 3 days on average. We haven’t finished with March, whose average will be at least 137 days.",
+    "We have yet to answer 24 people. So far they have waited 271 days on average, and the longest has waited 298 days. 24 of them are already late on our promise of 30 days.",
+    "Everyone who applied in February has an answer, after 3 days on average. Of February’s applicants, 100% were answered within 30 days. We haven’t finished with March, whose average will be at least 137 days. Of March’s applicants, 52% were answered within 30 days.",
   ]
+}
+
+test "an office can report 100% while everyone in its pile is late" {
+  tab = open_at("year=nnnnnn")
+  expect read(tab, ".notice .kept") == ["100% answered within 30 days"]
+  [closed, open, months] = read(tab, ".notice dd") else panic("three measures")
+  expect closed.ends_with(", and 100% were answered within 30 days.")
+  expect open.ends_with(". 36 of them are already late on our promise of 30 days.")
+  expect months.contains("Of February’s applicants, 100% were answered within 30 days.")
+  expect months.ends_with("Of March’s applicants, 52% were answered within 30 days.")
 }
