@@ -1,5 +1,5 @@
 import test_tabs { css, open_tab }
-import ./helpers { settle }
+import ./helpers { open_at, settle }
 
 with test_tabs
 
@@ -13,6 +13,26 @@ test "a year of the widest figures fits a phone, a tablet and a phone on its sid
     settle()
     expect not tab.overflows_horizontally(css("html"))
     expect not tab.overflows_horizontally(css(".readout"))
+  }
+}
+
+test "the promise's widest figures fit any window, and no table has to scroll sideways" {
+  set_time_limit(2m)
+  tab = open_at("year=ooooooo&promise=90")
+  tab.click("Open the office’s books")
+  tab.type("Follow applicants from", "September")
+  tab.type("Month to compare", "8")
+  expect tab.has_text(css(".yours"), "between 0% and 100%")
+  for width in [320, 390, 660, 750, 820, 1024, 1150] {
+    tab.resize(width, 800)
+    for parts in ["html", ".readout", ".share", ".promise label", ".breakdown td", ".notice"] {
+      expect not tab.overflows_horizontally(css(parts))
+    }
+
+    for holder in [".promise", ".history"] {
+      (sheet, table) = (tab.bounding_box(css(holder)), tab.bounding_box(css("{holder} table")))
+      expect table.x + table.width <= sheet.x + sheet.width
+    }
   }
 }
 

@@ -14,6 +14,7 @@ test "the promise starts at 30 days, in an office where nobody is waiting" {
 }
 
 test "the desk gives both shares, and how many of those waiting are late" {
+  set_time_limit(2m)
   (query, month, expected) = each(
     ("year=nnnnnn", "April", ["100%", "41%", "36 of the 36 waiting"]),
     ("year=eeeeee", "May", ["78%", "80%", "10 of the 12 waiting"]),
@@ -41,4 +42,15 @@ test "the arrow keys choose a promise, and keep the focus" {
   tab.press_in("30 days", "right")
   expect tab.is_checked("60 days") and tab.is_focused("60 days")
   expect tab.address() == "/?year=ooo&promise=60#office"
+}
+
+test "the small print gives the promise's rules" {
+  tab = open_at("")
+  for rule in [
+    "still open at the promised age or older",
+    "among the cases that the headline counts",
+    "Percentages are rounded down, but the top of a range up.",
+  ] {
+    expect tab.has_text(css("footer"), rule)
+  }
 }

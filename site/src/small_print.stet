@@ -19,13 +19,33 @@ pub view SmallPrint() {
       <p>
         <b>"An open case has no final wait. "</b>
         "While any of a month’s applicants is waiting, their average counts only the days so far. "
-        "It’s rounded down and marked “at least”. Other figures are to the nearest day."
+        "It’s rounded down and marked “at least”. Other waits are to the nearest day."
       </p>
       <p>
         <b>"“Misleading” means one thing. "</b>
         "From one month’s end to the next, the headline fell while the open cases grew older on "
         "average. A change too small to show in whole days isn’t counted. The verdict is on the "
         "figure, and not on anyone’s motives."
+      </p>
+      <p>
+        <b>"A case can be late before it closes. "</b>
+        "It’s in time if it closed after no more than the promised days. It’s late if it closed "
+        "after more, or is still open at the promised age or older, since it can’t close before "
+        "tomorrow. Any other open case is “can’t tell yet”. The promise changes how waits are "
+        "judged, and never what the clerk does."
+      </p>
+      <p>
+        <b>"There are two shares. "</b>
+        "The reported share is the percentage in time among the cases that the headline counts. A "
+        "month’s share is among all of its applicants, and it’s “too early to say” until the month "
+        "is over. In the table, each kind of case goes by its own people."
+      </p>
+      <p>
+        <b>"A range can only narrow. "</b>
+        "While any of a month’s applicants is “can’t tell yet”, its share runs from none of those "
+        "making it to all of them. Otherwise it’s one figure, even if late cases are still open. "
+        "Percentages are rounded down, but the top of a range up. A share of nobody is “no one to "
+        "count”."
       </p>
     </div>
   </footer>
