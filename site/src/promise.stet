@@ -42,7 +42,7 @@ pub fn Promise.standing(self, bar: Bar) -> Standing {
 pub fn Promise.is_kept(self, wait: Int) -> Bool { wait <= @days }
 
 // An open case can't close before tomorrow.
-fn Promise.is_out_of_reach(self, age: Int) -> Bool { not @is_kept(age + 1) }
+fn Promise.is_out_of_reach(self, age: Int) -> Bool { age >= @days }
 
 // How many of those waiting are already late.
 pub fn Promise.late_in_pile(self, office: Office) -> Int {
