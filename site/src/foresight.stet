@@ -72,7 +72,6 @@ proof fn the_same_people_wait_longer(earlier: Office, later: Office, cohort: Coh
 
   // The month was over, so none of the newcomers belongs to it.
   prove every application in newcomers { not cohort.has(application) }
-  prove applied_in(cohort, later.received) == applied_in(cohort, earlier.received)
   prove later.received.sum(application => days_until(then, application, cohort))
     == earlier.received.sum(application => days_until(then, application, cohort))
   closed_and_open_add_up(earlier, cohort, then)
@@ -85,6 +84,14 @@ proof fn the_same_people_wait_longer(earlier: Office, later: Office, cohort: Coh
     >= answered.sum(case => days_until(then, case.application, cohort))
   prove later.open.sum(application => days_until(later.today, application, cohort))
     >= later.open.sum(application => days_until(then, application, cohort))
+
+  // If nobody was waiting, there are no days left to add.
+  if applied_in(cohort, earlier.open) == 0 {
+    prove every case in answered { not cohort.has(case.application) }
+    prove answered.sum(case => days_until(case.closed, case.application, cohort)) == 0
+    prove later.open.sum(application => days_until(later.today, application, cohort)) == 0
+    prove earlier.open.sum(application => days_until(then, application, cohort)) == 0
+  }
 }
 
 proof fn closed_and_open_add_up(office: Office, cohort: Cohort, day: Int) {
