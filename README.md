@@ -2,7 +2,7 @@
 
 An interactive essay on why a published processing time differs from what applicants experience. One invented permit office has three honest waiting times: the average for the cases that it closed in the last 30 days (the headline), the age of those still open, and the eventual wait of one month's applicants.
 
-Scroll through the story, and then run the office through the same surge, taking the oldest, the newest or the easiest first each month. Every application is a bar that grows until it's closed. Choose a measure to highlight whom it leaves out. Point at a bar, tap it or use the arrow keys to see whose it is. Your year is kept in the address, so it can be reloaded or shared.
+Scroll through the story, and then run the office through the same surge, taking the oldest, the newest or the easiest first each month. Every application is a bar that grows until it's closed. Choose a measure to highlight whom it leaves out. Point at a bar, tap it or use the arrow keys to see whose it is. Promise an answer within so many days, and see for whom that's kept. Your year and your promise are kept in the address, so they can be reloaded or shared.
 
 It's written in Stet, and runs in the browser with no server. Stet's pages are experimental, and this one has been tried only in Chromium.
 
@@ -24,15 +24,22 @@ The proofs about an office cover any arrivals and any orders. Those about the ye
 
 **Unfinished cases are never treated as having a known final wait.**
 - Proved: the headline averages only closed cases, and a bar is marked finished only if its case has closed, and then at its true height.
-- Proved: once a month's 30 days are over, its eventual wait counts all of its applicants. It's "at least" while any of them is waiting, and known otherwise (`measures.stet`, `calendar.stet`).
+- Proved: once a month's 30 days are over, its eventual wait counts all of its applicants. It's "at least" while any of them is waiting, and known otherwise. The same goes for each kind of case on its own (`measures.stet`, `calendar.stet`).
 - Proved: an "at least" is rounded down for the page, and the other readings go to the nearest day (`lens.stet`, `series.stet`). Put into words, it begins "at least". The large figures above each chart have their own wording, which is only tested.
 - Proved: while any of a month's applicants is waiting, the line for their eventual wait in a dot's tip gives no figure without "at least" (`series.stet`). Joining the lines, and giving each dot its month's tip, are only tested.
-- Proved: from any day to any later one, a known wait never changes and an "at least" is never undercut. That's true of the exact average and of the whole days that are shown, whatever orders come next (`foresight.stet`). It doesn't outlast undoing a month that had begun by the first day, since that makes a different year.
+- Proved: from any day to any later one, a known wait never changes and an "at least" is never undercut. That's true of the exact average and of the whole days that are shown, for a month or one kind of its cases, whatever orders come next (`foresight.stet`). It doesn't outlast undoing a month that had begun by the first day, since that makes a different year.
 
 **An improvement is called misleading only when the headline falls while the waiting cases grow older on average.**
 - Proved of the exact averages in every report. It's also proved that the verdict is given whenever the figures, rounded to whole days, show both changes (`verdict.stet`).
 - Proved: the figures that a report compares are the office's own, at the start and the end of its month (`report.stet`).
 - Proved: each of the other verdicts is true of those whole days. If there are two headlines to compare and the pile shows as older, the verdict says so. The words on each stamp are only tested.
+
+**In time, late and can't tell yet add up to those who applied, and the three kinds add up to All.**
+- Proved of every office and promise, in each of those four counts. Each count is also of just the people that its rule gives, as is the count of those waiting who are late, and each bar's standing follows the same rule (`promise.stet`).
+- Proved: each share is of the people that [its rule](#the-promise) names, is a range just when some can't be told yet, and is rounded as the rule says. A month's share is never a plain 100% while one of its applicants is late or could be. Put into words, a range begins "between" (`percentage.stet`). The large figures have their own wording, which is only tested, as are the printed numbers.
+
+**Under one promise, nobody in time or late ever changes sides, a range only narrows, and the final share lies within it.**
+- Proved from any day to any later one, whatever orders come next, for each bar and for the whole percentages of a month or one kind of its cases. A share that's one figure never changes (`promise_foresight.stet`). As with "at least", it doesn't outlast undoing a month that had begun by the first day.
 
 **The clerk follows the reader's orders.**
 - Proved: running a month adds its order, and "Same to year's end" repeats the last until December (`tenure.stet`).
@@ -42,9 +49,9 @@ The proofs about an office cover any arrivals and any orders. Those about the ye
 
 ### What's only tested
 
-All that the page draws and says is only tested: which office and day each part is given, the figures' wording, the highlighting, the charts' heights, finding the bar under a pointer, the keys, the focus, the table, the notices, the challenges, the animation and the links. Only the few words that are named above are proved. Of the notices, just one thing is proved: the months chosen for them include the earliest past month whose applicants are still waiting (`notice.stet`). No rule above relies on a check at run time.
+All that the page draws and says is only tested: which office, day, month and promise each part is given, the figures' wording, the highlighting, the stripes, the charts' heights, finding the bar under a pointer, the keys, the focus, the tables, the notices, the challenges, the animation and the links. Only the few words that are named above are proved. Of the notices, just one thing is proved: the months chosen for them include the earliest past month whose applicants are still waiting (`notice.stet`). No rule above relies on a check at run time.
 
-`model.tests` is a second office, which shares only the text of the arrivals with the real one, and has to stay that separate. `audit.tests` compares the books, bars, figures and highlighting with it for generated plans and days. `page_audit.tests` reads the page itself back against it, in years that between them earn every verdict, frame by frame through a month, and while the desk's buttons are pressed at random. `story.tests` goes through every passage, in windows from a desktop's down to one at 400% zoom. `desk.tests` presses each of the desk's buttons by keyboard until it's unavailable, and `inspector.tests` tries every chart's keys with each modifier. The page hasn't been tried with a screen reader.
+`model.tests` is a second office, which shares only the text of the arrivals with the real one, and has to stay that separate. `audit.tests` compares the books, bars, figures, highlighting, standings and shares with it for generated plans and days. `page_audit.tests` reads the page itself back against it, in years that between them earn every verdict, frame by frame through a month, and while the desk's buttons are pressed at random. `story.tests` goes through every passage, in windows from a desktop's down to one at 400% zoom. `desk.tests` presses each of the desk's buttons by keyboard until it's unavailable, and `inspector.tests` tries every chart's keys with each modifier. The page hasn't been tried with a screen reader.
 
 The story's figures are computed, but its sentences were written for this year's arrivals, so reread `passages.stet` if you change `year.stet`.
 
@@ -59,7 +66,7 @@ The reader promises an answer within 14, 30, 60 or 90 days. That changes how wai
 - The desk's table splits the followed month into Simple, Routine, Tangled and All. Each row's share and eventual wait go by its own people. Until the month is over, it counts those who have applied so far.
 - The desk's figures and table keep up with the bars. The books and the notices move on at each month's end. The books give the reported share as it was at that month's end, and the month's own as it's known today, both under the present promise.
 - The four offices follow the month that's picked at the desk, and April until one is picked.
-- Only the desk's chart shows the promise, and it's always tall enough for the promise's line.
+- Only the desk's chart shows the promise, and it's always tall enough for the promise's line. Its late bars are striped.
 
 ## Where the brief was silent
 
@@ -71,14 +78,16 @@ The reader promises an answer within 14, 30, 60 or 90 days. That changes how wai
 - Undo straight after "Start over" brings back the whole erased year, and any other Undo drops just the last month. Running a month or reloading forgets the erased year. Changing the measure, the promise or the month that's followed doesn't.
 - A button at the desk that's unavailable does nothing, but keeps the focus and can be reached by Tab. So a press never moves the focus or the page.
 - A chart leaves to the browser any key that's pressed with Alt, Ctrl or Meta. It leaves Up and Down too, so that they scroll the essay.
+- The desk's chart highlights with a strip under the bars, which is yellow for the chosen group and gray for the other. The story's chart has a wash behind them.
 - A month's dots on the year's chart can cover each other, so the tip of each gives the month and all three of its figures, named and worded as in the books.
 - The page is served from the top of a site. For a folder, set `base` in `site.Config`.
 
 ## The code
 
-It's all in site/src. The rules are in `office`, `measures`, `average`, `verdict` and `report`, and `year` has the arrivals. Any day's picture comes from running the office from January to that day, so it holds nothing of what happens later. `game` has the reader's state, and reports only the months that the bars have played. `playback` animates an office, and `app` lists the essay's parts in order.
+It's all in site/src. The rules are in `office`, `measures`, `average`, `verdict`, `report`, `promise` and `percentage`, and `year` has the arrivals. Any day's picture comes from running the office from January to that day, so it holds nothing of what happens later. `game` has the reader's state, and reports only the months that the bars have played. `playback` animates an office, and `app` lists the essay's parts in order.
 
 The page uses Stet's look, icons, tabs, tooltips, toasts and data table. It leaves these:
 - Tooltips, on the bars. A bar can be two pixels wide, so one control over each chart finds the bar for a pointer, a finger or the keys.
 - Zoomable. The charts fit themselves to the pile, and a drag on one has to scroll the essay.
+- The data table's cards, for the table of kinds on a phone. They'd part the counts that are there to be compared, so `breakdown.css` keeps those in columns.
 - Shortcuts. There are only a few commands, and each is a button in plain view.
