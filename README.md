@@ -36,7 +36,7 @@ The proofs about an office cover any arrivals and any orders. Those about the ye
 
 **In time, late and can't tell yet add up to those who applied, and the three kinds add up to All.**
 - Proved of every office and promise, in each of those four counts. Each count is also of just the people that its rule gives, as is the count of those waiting who are late, and each bar's standing follows the same rule (`promise.stet`).
-- Proved: each share is of the people that [its rule](#the-promise) names, is a range just when some can't be told yet, and is rounded as the rule says. A month's share is never a plain 100% while one of its applicants is late or could be. Put into words, a range begins "between" (`percentage.stet`). The large figures have their own wording, which is only tested, as are the printed numbers.
+- Proved: each share is of the people that [its rule](#the-promise) names, and is rounded as the rule says. Once a month is over, its share is a range just when some can't be told yet. It's never a plain 100% while one of its applicants is late or could be. Put into words, a range begins "between" (`percentage.stet`). The large figures have their own wording, which is only tested, as are the printed numbers.
 
 **Under one promise, nobody in time or late ever changes sides, a range only narrows, and the final share lies within it.**
 - Proved from any day to any later one, whatever orders come next, for each bar and for the whole percentages of a month or one kind of its cases. A share that's one figure never changes (`promise_foresight.stet`). As with "at least", it doesn't outlast undoing a month that had begun by the first day.

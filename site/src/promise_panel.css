@@ -32,7 +32,16 @@ label {
 }
 
 /* The radio button lies unseen over its label, which shows its state and its focus. */
-input { position: absolute; inset: 0; width: 100%; height: 100%; margin: 0; opacity: 0; cursor: pointer }
+input {
+  position: absolute;
+  inset: 0;
+  width: 100%;
+  height: 100%;
+  margin: 0;
+  opacity: 0;
+  cursor: pointer;
+}
+
 label:has(:checked) { background: var(--ink); color: var(--sheet) }
 label:has(:focus-visible) { outline: 2px solid var(--ink); outline-offset: 2px }
 
