@@ -66,7 +66,14 @@ The reader promises an answer within 14, 30, 60 or 90 days. That changes how wai
 - The desk's table splits the followed month into Simple, Routine, Tangled and All. Each row's share and eventual wait go by its own people. Until the month is over, it counts those who have applied so far.
 - The desk's figures and table keep up with the bars. The books and the notices move on at each month's end. The books give the reported share as it was at that month's end, and the month's own as it's known today, both under the present promise.
 - The four offices follow the month that's picked at the desk, and April until one is picked.
-- Only the desk's chart shows the promise, and it's always tall enough for the promise's line. Its late bars are striped.
+- Only the desk's chart shows the promise, and it's always tall enough for the promise's line. Its late bars are striped. The line's label hides no bar: it's beside the chart, or on a phone in the key below it.
+
+## The typical wait
+
+**The typical wait** of a group is the middle one of their waits, from shortest to longest, or the shorter of the two in the middle. It's "too early to say" until the month is over, and "no one to count" for a group of nobody.
+
+- The ticket didn't say how to count someone who is still waiting, and an unfinished case has no final wait. So it counts for its days so far, and the typical wait is "at least" the middle one. Once half of the group or more have been answered within that many days, nobody who is waiting can move it, and it's a plain figure. That can be long before the eventual wait is known.
+- Each row of the desk's table gives it for that row's own people, and "What it could say" for each month that it names. Nothing else uses it, and the promise has no effect on it.
 
 ## Where the brief was silent
 
