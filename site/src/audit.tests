@@ -10,6 +10,7 @@ import ./percentage { cohort_share, reported_share }
 import ./promise { Promise }
 import ./report { reports }
 import ./scenes { story_plan }
+import ./typical { typical_wait }
 import ./year { Plan, office_on }
 
 fn model_of(plan: Plan) -> Model { Model(plan.map(order => order.name.first_bytes(1)).join("")) }
@@ -41,6 +42,11 @@ fn audit_day(plan: Plan, model: Model, day: Int) {
   for month in Month.all {
     expect Measure.all.map(measure => measure.read(office, month).in_words())
       == model.figures(day, Int(month))
+    for kind in Difficulty.all.map(kind => some(kind)) + [none] {
+      expect typical_wait(office, Cohort { month, kind }).in_words()
+        == model.typical_wait(day, Int(month), kind?.days_of_work)
+    }
+
     for (measure, counted) in [
       (Measure.headline, model.just_closed(day)),
       (Measure.open_age, model.open(day)),

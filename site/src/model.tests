@@ -97,6 +97,29 @@ pub fn Model.eventual_wait(self, day: Int, month: Int, work: Int? = none) -> Tex
   }
 }
 
+// This strikes out the longest and the shortest in turn, until one is left.
+fn last_one_left(take waits: List<Int>) -> Int? {
+  for turn in 1..waits.size {
+    extreme = try if turn % 2 == 1 { waits.max() } else { waits.min() }
+    _ = waits.remove(try waits.find(extreme))
+  }
+
+  waits.first()
+}
+
+// It's known if it would be the same whether the open cases closed now or took for ever.
+pub fn Model.typical_wait(self, day: Int, month: Int, work: Int? = none) -> Text {
+  if day / 30 <= month { return "too early to say" }
+
+  cases = @applicants(day, month, work)
+  soonest = last_one_left(cases.map(case => case.waited(day)))
+  latest = last_one_left(
+    cases.map(case => if case.is_open(day) { Int.max_value() } else { case.waited(day) })
+  )
+
+  if soonest == latest { spell(soonest) } else { "at least {spell(soonest)}" }
+}
+
 // The three measures, in the page's words and order.
 pub fn Model.figures(self, day: Int, month: Int) -> List<Text> {
   [spell(@headline(day)), spell(@open_age(day)), @eventual_wait(day, month)]
