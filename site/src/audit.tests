@@ -72,7 +72,7 @@ fn audit_promise(plan: Plan, model: Model, day: Int, promise: Promise) {
       tally = promise.tally(office, cohort)
       "{tally.applied} {tally.in_time} {tally.late} {tally.undecided} "
         + "{cohort_share(office, cohort, promise).in_words()} "
-        + eventual_reading(office, cohort).in_words()
+        + "{eventual_reading(office, cohort).in_words()} {typical_wait(office, cohort).in_words()}"
     })
 
     expect rows == model.breakdown(day, Int(month), days)

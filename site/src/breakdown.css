@@ -9,8 +9,14 @@
 .breakdown :global(th), .breakdown :global(td), .breakdown :global(tr) { background: var(--sheet) }
 .breakdown :global(tbody tr:last-child td) { font-weight: 700 }
 
+/* The columns close up, and then their words wrap, or the last would be out of sight on a tablet. */
+@container (width >= 41rem) {
+  .breakdown :global(:is(th, td)) { padding-inline: 0.5rem 0; white-space: normal }
+  .breakdown :global(:is(th, td):first-child) { padding-left: 0 }
+}
+
 /* Cards would part the counts that are here to be compared. So they keep their columns, and a row's
-   share and wait go on lines below them. */
+   share and waits go on lines below them. */
 @container (width < 41rem) {
   .breakdown :global(table), .breakdown :global(thead), .breakdown :global(tbody) {
     display: block;
@@ -46,4 +52,5 @@
   .breakdown :global(td::before) { font-weight: 400; color: var(--soft-ink) }
   .breakdown :global(td:nth-child(6)::before) { content: "Share: " / "" }
   .breakdown :global(td:nth-child(7)::before) { content: "Eventual wait: " / "" }
+  .breakdown :global(td:nth-child(8)::before) { content: "Typical wait: " / "" }
 }

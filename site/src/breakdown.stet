@@ -7,6 +7,7 @@ import ./measures { Cohort }
 import ./office { Difficulty, Office }
 import ./percentage { cohort_share }
 import ./promise { Promise, Standing }
+import ./typical { typical_wait }
 
 data Row {
   kind: Text,
@@ -16,6 +17,7 @@ data Row {
   undecided: Int,
   share: Text,
   eventual: Text,
+  typical: Text,
 }
 
 Row is fields.Fields
@@ -30,6 +32,7 @@ fn row_for(cohort: Cohort, office: Office, promise: Promise) -> Row {
     undecided: tally.undecided,
     share: cohort_share(office, cohort, promise).in_words(),
     eventual: eventual_reading(office, cohort).in_words(),
+    typical: typical_wait(office, cohort).in_words(),
   }
 }
 
@@ -42,6 +45,7 @@ const columns: List<data_table.Column> = [
   column("undecided", Standing.undecided.label, sortable: false),
   column("share", "Share", sortable: false, numeric: true),
   column("eventual", Measure.eventual.label, sortable: false, numeric: true),
+  column("typical", "Typical wait", sortable: false, numeric: true),
 ]
 
 pub view Breakdown(office: Office, month: Month, promise: Promise) {

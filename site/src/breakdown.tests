@@ -1,15 +1,20 @@
-import test_tabs { BrowserTab }
+import test_tabs { BrowserTab, css }
 import ./helpers { open_at, read, settle }
 
 with test_tabs
 
 fn rows(tab: BrowserTab) -> List<Text> { read(tab, ".breakdown tbody tr") }
 
+// Simple, Routine, Tangled and All.
+fn typical_waits(tab: BrowserTab) -> List<Text> { read(tab, ".breakdown tbody td:last-child") }
+
 test "a month's share is one figure while its late cases are still open" {
   tab = open_at("year=nnnnnn")
-  expect read(tab, ".breakdown th")
-    == ["Kind", "Applied", "In time", "Late", "Can’t tell yet", "Share", "Eventual wait"]
-  expect rows(tab)[3] == "All 31 13 18 0 41% at least 79 days"
+  expect read(tab, ".breakdown th") == [
+    "Kind", "Applied", "In time", "Late", "Can’t tell yet", "Share", "Eventual wait",
+    "Typical wait",
+  ]
+  expect rows(tab)[3] == "All 31 13 18 0 41% at least 79 days at least 126 days"
 }
 
 test "the tangled cases pay for the easiest first, and only their wait is unfinished" {
@@ -17,10 +22,10 @@ test "the tangled cases pay for the easiest first, and only their wait is unfini
   tab.type("Follow applicants from", "May")
   expect read(tab, ".breakdown .kicker") == ["May’s applicants, by kind of case"]
   expect rows(tab) == [
-    "Simple 10 10 0 0 100% 1 day",
-    "Routine 6 6 0 0 100% 8 days",
-    "Tangled 4 0 4 0 0% at least 107 days",
-    "All 20 16 4 0 80% at least 24 days",
+    "Simple 10 10 0 0 100% 1 day 1 day",
+    "Routine 6 6 0 0 100% 8 days 8 days",
+    "Tangled 4 0 4 0 0% at least 107 days at least 107 days",
+    "All 20 16 4 0 80% at least 24 days 2 days",
   ]
 }
 
@@ -28,8 +33,8 @@ test "a range becomes one figure a month later, and Undo brings it back" {
   tab = open_at("year=nn")
   ranges = rows(tab)
   expect ranges[2..] == [
-    "Tangled 5 3 1 1 between 60% and 80% at least 14 days",
-    "All 31 12 2 17 between 38% and 94% at least 9 days",
+    "Tangled 5 3 1 1 between 60% and 80% at least 14 days 5 days",
+    "All 31 12 2 17 between 38% and 94% at least 9 days at least 6 days",
   ]
   tab.click("Newest first")
   settle()
@@ -37,4 +42,49 @@ test "a range becomes one figure a month later, and Undo brings it back" {
   tab.click("Undo")
   settle()
   expect read(tab, ".promise .amount")[1] == "between 38% and 94%" and rows(tab) == ranges
+}
+
+test "with no orders given, the typical waits are February's" {
+  tab = open_at("")
+  expect read(tab, ".breakdown .kicker") == ["February’s applicants, by kind of case"]
+  expect typical_waits(tab) == ["4 days", "2 days", "5 days", "3 days"]
+}
+
+test "a few long waits raise the average and not the typical wait, which no promise changes" {
+  set_time_limit(2m)
+  tab = open_at("year=eeeeoooooo")
+  expect typical_waits(tab) == ["2 days", "7 days", "94 days", "2 days"]
+  expect rows(tab)[3].ends_with("% 18 days 2 days")
+
+  // The two in the middle of May's 20 waited 2 and 4 days.
+  tab.type("Follow applicants from", "May")
+  expect rows(tab)[3].starts_with("All 20 ")
+  expect typical_waits(tab) == ["1 day", "8 days", "86 days", "2 days"]
+  tab.click("90 days")
+  expect typical_waits(tab) == ["1 day", "8 days", "86 days", "2 days"]
+}
+
+test "of two in the middle who waited 2 and 50 days, the typical wait is the shorter" {
+  set_time_limit(2m)
+  tab = open_at("year=nnoooooo")
+  expect typical_waits(tab) == ["48 days", "2 days", "5 days", "48 days"]
+  tab.type("Follow applicants from", "March")
+  expect typical_waits(tab) == ["48 days", "49 days", "5 days", "7 days"]
+}
+
+test "a month that isn't over has no typical wait yet" {
+  tab = open_at("year=ooo")
+  tab.type("Follow applicants from", "June")
+  expect typical_waits(tab) == List.filled(4, Text("too early to say"))
+}
+
+test "on a phone, the typical wait has its own line under the eventual wait" {
+  set_time_limit(2m)
+  tab = open_at("year=nnnnnn")
+  tab.resize(390, 800)
+  eventual = tab.bounding_boxes(css(".breakdown td:nth-child(7)"))
+  for row, typical in tab.bounding_boxes(css(".breakdown td:nth-child(8)")) {
+    expect (typical.x, typical.width) == (eventual[row].x, eventual[row].width)
+    expect typical.y >= eventual[row].y + eventual[row].height
+  }
 }

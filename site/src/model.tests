@@ -195,7 +195,8 @@ pub fn Model.breakdown(self, day: Int, month: Int, promise: Int) -> List<Text> {
     )
 
     share = @month_share(day, month, promise, work)
-    "{cases.size} {counts.join(" ")} {share} {@eventual_wait(day, month, work)}"
+    waits = "{@eventual_wait(day, month, work)} {@typical_wait(day, month, work)}"
+    "{cases.size} {counts.join(" ")} {share} {waits}"
   })
 }
 
