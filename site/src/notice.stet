@@ -5,6 +5,7 @@ import ./measures { Cohort, applied_in, eventual_wait, headline, open_age }
 import ./office { Office }
 import ./percentage { cohort_share, reported_share }
 import ./promise { Promise }
+import ./typical { typical_wait }
 
 pub fn notice(measure: Measure, office: Office, promise: Promise) -> Text {
   match measure {
@@ -70,7 +71,10 @@ fn about_month(office: Office, month: Month, promise: Promise) -> Text? {
     :nobody | :too_early => return none
   }
 
+  typical = typical_wait(office, Cohort { month })
+  tense = if typical is :at_least(_) { "will be" } else { "was" }
   share = cohort_share(office, Cohort { month }, promise)
   verb = if share is :between(_, _) { "will have been" } else { "were" }
-  "{wait} Of {month.label}’s applicants, {share.in_words()} {verb} answered within {promise.days} days."
+  "{wait} The typical wait {tense} {typical.in_words()}. "
+    + "Of {month.label}’s applicants, {share.in_words()} {verb} answered within {promise.days} days."
 }

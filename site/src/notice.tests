@@ -7,6 +7,7 @@ test "a month when nobody applied doesn't hide a later one that's unfinished" {
 
   expect notice(:eventual, office, :two_weeks)
     == "We haven’t finished with February, whose average will be at least 2 days. "
+      + "The typical wait will be at least 2 days. "
       + "Of February’s applicants, between 0% and 100% will have been answered within 14 days."
 }
 

@@ -189,6 +189,11 @@ test "the four offices agree with the model, wherever the slider is" {
   }
 }
 
+fn typical_sentence(model: Model, day: Int, month: Int) -> Text {
+  days = model.typical_wait(day, month)
+  "The typical wait {if days.starts_with("at least") { "will be" } else { "was" }} {days}."
+}
+
 fn share_sentence(model: Model, day: Int, month: Int, promise: Int) -> Text {
   share = model.month_share(day, month, promise)
   verb = if share.starts_with("between") { "will have been" } else { "were" }
@@ -222,9 +227,11 @@ test "the notices agree with the model, and call a month finished only if it is"
       + "{late} on our promise of {promise} days.",
     "Everyone who applied in {month_names[unfinished - 1]} has an answer, "
       + "after {model.eventual_wait(today, unfinished - 1)} on average. "
+      + "{typical_sentence(model, today, unfinished - 1)} "
       + "{share_sentence(model, today, unfinished - 1, promise)} "
       + "We haven’t finished with {month_names[unfinished]}, "
       + "whose average will be {model.eventual_wait(today, unfinished)}. "
+      + "{typical_sentence(model, today, unfinished)} "
       + share_sentence(model, today, unfinished, promise),
   ]
 }

@@ -22,6 +22,12 @@ pub view SmallPrint() {
         "It’s rounded down and marked “at least”. Other waits are to the nearest day."
       </p>
       <p>
+        <b>"The typical wait is the median. "</b>
+        "It’s the middle one of a group’s waits, or the shorter of the two in the middle. An open "
+        "case counts for its days so far, so the figure is marked “at least” until half of the "
+        "group have been answered within it."
+      </p>
+      <p>
         <b>"“Misleading” means one thing. "</b>
         "From one month’s end to the next, the headline fell while the open cases grew older on "
         "average. A change too small to show in whole days isn’t counted. The verdict is on the "
