@@ -7,7 +7,7 @@ import ./game
 import ./history { History }
 import ./lens { Lens, Measure, Side }
 import ./office { Office, Order }
-import ./pile_chart { LateKey, Ledger, PileChart }
+import ./pile_chart { Ledger, PileChart, PromiseKey }
 import ./promise_panel { PromisePanel }
 import ./readout { Readout }
 import ./scale { Scale }
@@ -131,7 +131,7 @@ view Dashboard(office: Office, scale: Scale, month: Month) {
         <Ledger office={office}/>
       </div>
       <PileChart office={office} scale={scale} lens={@lens} is_calm={true} promise={game.promise}/>
-      <LateKey/>
+      <PromiseKey promise={game.promise}/>
       <div class="choices">
         <SidePicker side={edit @side} lens={@lens} office={office}/>
         <label class="follow">

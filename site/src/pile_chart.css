@@ -70,7 +70,6 @@ svg {
   font: 700 0.8rem/1.2 var(--font-sans);
 }
 
-/* The label is on the right, where the newest bars can't yet have reached the line. */
 .deadline {
   position: absolute;
   inset-inline: 0;
@@ -80,20 +79,42 @@ svg {
   pointer-events: none;
 }
 
+/* Bars can cross the line almost anywhere, so its label is in a margin beside them. */
+.has-promise { padding-right: 3.8rem }
+
 .deadline span {
   position: absolute;
-  right: 0;
-  bottom: 2px;
-  width: 4.3em;
-  padding-bottom: 0.1em;
-  background: color-mix(in srgb, var(--sheet) 85%, transparent);
-  font: 700 clamp(0.68rem, 2.8vw, 0.8rem)/1.1 var(--font-sans);
-  text-align: end;
+  left: calc(100% + 0.35rem);
+  width: 3.45rem;
+  translate: 0 -50%;
+  font: 700 0.8rem/1.1 var(--font-sans);
 }
 
-.deadline span, .calm :global(.inspector) { z-index: 1 }
+.promise-key {
+  display: flex;
+  flex-wrap: wrap;
+  gap: 0 0.8em;
+  font: clamp(0.75rem, 3vw, 0.875rem)/1.4 var(--font-sans);
+}
 
-.late-key { margin: 0; font: clamp(0.75rem, 3vw, 0.875rem)/1.4 var(--font-sans) }
+.promise-key p { margin: 0 }
+.line-key { display: none; font-weight: 700 }
+
+.line-key::before {
+  content: "";
+  display: inline-block;
+  width: 1em;
+  margin-right: 0.4em;
+  border-top: 2px solid var(--ink);
+  vertical-align: middle;
+}
+
+/* A phone's bars have no width to spare, so there the label is in the key. */
+@media (width < 40rem) {
+  .has-promise { padding-right: 0 }
+  .deadline span { display: none }
+  .line-key { display: block }
+}
 
 .sample {
   display: inline-block;

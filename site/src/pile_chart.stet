@@ -25,7 +25,12 @@ pub view PileChart(
   live bars = bars_of(office)
   live stripe = scale.days * stripe_share
 
-  <div class="pile" class.has-lens={lens is not none} class.calm={is_calm}>
+  <div
+    class="pile"
+    class.has-lens={lens is not none}
+    class.calm={is_calm}
+    class.has-promise={promise is not none}
+  >
     <div class="plot">
       <svg
         viewBox="0 {-scale.days} {scale.columns} {scale.days}"
@@ -87,13 +92,18 @@ view Level(lens: Lens, office: Office, scale: Scale) {
 
 view PromiseLine(promise: Promise, scale: Scale) {
   <div class="deadline" style.bottom="{scale.percent_up(promise.days)}%">
-    <span>"Promise: {promise.days} days"</span>
+    <span>{label_of(promise)}</span>
   </div>
 }
 
-pub view LateKey() {
-  <p class="late-key"><i class="sample"></i><i class="sample open"></i>"Striped bars are late"</p>
+pub view PromiseKey(promise: Promise) {
+  <div class="promise-key">
+    <p class="line-key">{label_of(promise)}</p>
+    <p class="late-key"><i class="sample"></i><i class="sample open"></i>"Striped bars are late"</p>
+  </div>
 }
+
+fn label_of(promise: Promise) -> Text { "Promise: {promise.days} days" }
 
 view MonthAxis(office: Office, scale: Scale) {
   <div class="months" aria-hidden="true">

@@ -1,5 +1,5 @@
 import test_tabs { css, open_tab }
-import ./helpers { settle }
+import ./helpers { open_at, read, settle }
 
 with test_tabs
 
@@ -26,7 +26,30 @@ test "only the desk's chart shows the promise" {
   tab.set_frame_rate(2)
   settle()
   expect tab.count(css(".stage .callout")) == 1 and tab.count(css(".standing")) == 0
-  for part in [".deadline", ".stripes", ".late-key"] {
+  for part in [".deadline", ".stripes", ".late-key", ".line-key"] {
     expect tab.count(css(part)) == tab.count(css(".desk {part}")) > 0
+  }
+}
+
+test "the promise's label is in view and clear of the bars, in a wide window or on a phone" {
+  set_time_limit(2m)
+  tab = open_at("year=ooooeenneo&promise=14")
+  (beside, in_key) = (".desk .deadline span", ".desk .line-key")
+  for (width, shown) in [(1280, beside), (640, beside), (390, in_key), (320, in_key)] {
+    tab.resize(width, 800)
+    expect read(tab, "{beside}, {in_key}") == ["Promise: 14 days"]
+    (label, sheet) = (tab.bounding_box(css(shown)), tab.bounding_box(css(".dashboard")))
+    expect sheet.x < label.x and label.x + label.width < sheet.x + sheet.width
+    expect not tab.overflows_horizontally(css("html, {shown}"))
+
+    // It's clear of all the room that bars can take, so that goes for other years too.
+    for part in tab.bounding_boxes(css(".desk :is(.plot, .bar, .strip, .months, .level span)")) {
+      expect not label.overlaps(part)
+    }
+
+    (holder, table) =
+      (tab.bounding_box(css(".breakdown")), tab.bounding_box(css(".breakdown table")))
+    expect table.x + table.width <= holder.x + holder.width
+    expect not tab.overflows_horizontally(css(".breakdown td"))
   }
 }
