@@ -18,7 +18,7 @@ spec fn stays_true(said: EventualWait, later: EventualWait) -> Bool {
 }
 
 // The same, in the whole days that the reader sees.
-spec fn still_reads_true(shown: Reading, later: Reading) -> Bool {
+pub spec fn still_reads_true(shown: Reading, later: Reading) -> Bool {
   match (shown, later) {
     (:too_early, _) => true
     (:at_least(floor), :at_least(days) | :days(days)) => days >= floor

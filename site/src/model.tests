@@ -113,9 +113,11 @@ pub fn Model.typical_wait(self, day: Int, month: Int, work: Int? = none) -> Text
 
   cases = @applicants(day, month, work)
   soonest = last_one_left(cases.map(case => case.waited(day)))
-  latest = last_one_left(
-    cases.map(case => if case.is_open(day) { Int.max_value() } else { case.waited(day) })
-  )
+  latest = last_one_left(cases.map(case => if case.is_open(day) {
+    Int.max_value()
+  } else {
+    case.waited(day)
+  }))
 
   if soonest == latest { spell(soonest) } else { "at least {spell(soonest)}" }
 }

@@ -1,6 +1,6 @@
 // The typical wait, which is the median.
 import ./lens { Reading }
-import ./measures { Cohort, applied_in }
+import ./measures { Cohort, applicants, applied_in }
 import ./office { Office }
 
 // An open case counts for its days so far. Those can only grow, so the middle one is "at least",
@@ -24,17 +24,52 @@ pub fn typical_wait(office: Office, cohort: Cohort) -> Reading {
 
   if office.today < cohort.month.end() { return :too_early }
 
+  waits = waits_so_far(office, cohort)
+  middle = middle_of(waits) else return :nobody
+  prove waits.count(wait => wait <= middle) == waited_at_most(middle, office, cohort)
+  prove waits.count(wait => wait < middle) == waited_at_most(middle - 1, office, cohort)
+  answered = office.closed.count(case => cohort.has(case.application) and case.wait() <= middle)
+  prove answered == answered_within(middle, office, cohort)
+  if 2 * answered >= waits.size { :days(middle) } else { :at_least(middle) }
+}
+
+fn waits_so_far(office: Office, cohort: Cohort) -> List<Int> {
+  claim result.size == applied_in(cohort, office.received)
+  claim every days: Int {
+    result.count(wait => wait <= days) == waited_at_most(days, office, cohort)
+  }
+
   closed = office.closed.filter(case => cohort.has(case.application))
   open = office.open.filter(application => cohort.has(application))
-  waits = closed.map(case => case.wait()) + open.map(application => office.age(application))
-  middle = middle_of(waits) else return :nobody
-  is_settled = 2 * closed.count(case => case.wait() <= middle) >= waits.size
-  if is_settled { :days(middle) } else { :at_least(middle) }
+  proof nobody_is_left_out(office, cohort)
+  closed.map(case => case.wait()) + open.map(application => office.age(application))
 }
 
 // If there are two in the middle, it's the shorter.
 fn middle_of(waits: [Int]) -> Int? {
-  if waits.is_empty() { none } else { waits.sorted()[(waits.size - 1) / 2] }
+  claim (result is none) == waits.is_empty()
+  claim if result is some(middle) {
+    2 * waits.count(wait => wait < middle) < waits.size
+      and waits.size <= 2 * waits.count(wait => wait <= middle)
+  }
+
+  if waits.is_empty() { return none }
+
+  (in_order, place) = (waits.sorted(), (waits.size - 1) / 2)
+  middle = in_order[place]
+
+  // Only those before its place can be shorter, and none up to its place is longer.
+  prove in_order[place..].count(wait => wait < middle) == 0
+  proof count_join(in_order[..place], in_order[place..], wait => wait < middle)
+  prove in_order.count(wait => wait < middle) <= place
+  prove in_order[..place + 1].count(wait => wait <= middle) == place + 1
+  proof count_join(in_order[..place + 1], in_order[place + 1..], wait => wait <= middle)
+  prove in_order.count(wait => wait <= middle) > place
+  middle
+}
+
+proof fn nobody_is_left_out(office: Office, cohort: Cohort) {
+  claim applicants(office, cohort) == applied_in(cohort, office.received)
 }
 
 pub spec fn answered_within(days: Int, office: Office, cohort: Cohort) -> Int {
