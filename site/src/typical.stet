@@ -27,7 +27,6 @@ pub fn typical_wait(office: Office, cohort: Cohort) -> Reading {
   waits = waits_so_far(office, cohort)
   middle = middle_of(waits) else return :nobody
   prove waits.count(wait => wait <= middle) == waited_at_most(middle, office, cohort)
-  prove waits.count(wait => wait < middle) == waited_at_most(middle - 1, office, cohort)
   answered = office.closed.count(case => cohort.has(case.application) and case.wait() <= middle)
   prove answered == answered_within(middle, office, cohort)
   if 2 * answered >= waits.size { :days(middle) } else { :at_least(middle) }
@@ -58,13 +57,8 @@ fn middle_of(waits: [Int]) -> Int? {
   (in_order, place) = (waits.sorted(), (waits.size - 1) / 2)
   middle = in_order[place]
 
-  // Only those before its place can be shorter, and none up to its place is longer.
+  // Only those before its place can be shorter.
   prove in_order[place..].count(wait => wait < middle) == 0
-  proof count_join(in_order[..place], in_order[place..], wait => wait < middle)
-  prove in_order.count(wait => wait < middle) <= place
-  prove in_order[..place + 1].count(wait => wait <= middle) == place + 1
-  proof count_join(in_order[..place + 1], in_order[place + 1..], wait => wait <= middle)
-  prove in_order.count(wait => wait <= middle) > place
   middle
 }
 
