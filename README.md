@@ -28,6 +28,8 @@ The proofs about an office cover any arrivals and any orders. Those about the ye
 - Proved: an "at least" is rounded down for the page, and the other readings go to the nearest day (`lens.stet`, `series.stet`). Put into words, it begins "at least". The large figures above each chart have their own wording, which is only tested.
 - Proved: while any of a month's applicants is waiting, the line for their eventual wait in a dot's tip gives no figure without "at least" (`series.stet`). Joining the lines, and giving each dot its month's tip, are only tested.
 - Proved: from any day to any later one, a known wait never changes and an "at least" is never undercut. That's true of the exact average and of the whole days that are shown, for a month or one kind of its cases, whatever orders come next (`foresight.stet`). It doesn't outlast undoing a month that had begun by the first day, since that makes a different year.
+- Proved: once a month is over, the typical wait is the middle one among all of its applicants, or all with one kind of case, with an open case counted by its days so far. They're the same people whom that month's or kind's counts are about. It's a plain figure just when half of them or more have been answered within it, and "at least" otherwise (`typical.stet`). That a row or a notice asks about the right month and kind is only tested.
+- Proved: a plain typical wait never changes, and an "at least" is never undercut, whatever orders come next (`typical_foresight.stet`). That doesn't outlast undoing such a month either.
 
 **An improvement is called misleading only when the headline falls while the waiting cases grow older on average.**
 - Proved of the exact averages in every report. It's also proved that the verdict is given whenever the figures, rounded to whole days, show both changes (`verdict.stet`).
@@ -49,9 +51,9 @@ The proofs about an office cover any arrivals and any orders. Those about the ye
 
 ### What's only tested
 
-All that the page draws and says is only tested: which office, day, month and promise each part is given, the figures' wording, the highlighting, the stripes, the charts' heights, finding the bar under a pointer, the keys, the focus, the tables, the notices, the challenges, the animation and the links. Only the few words that are named above are proved. Of the notices, just one thing is proved: the months chosen for them include the earliest past month whose applicants are still waiting (`notice.stet`). No rule above relies on a check at run time.
+All that the page draws and says is only tested: which office, day, month and promise each part is given, the figures' wording, the highlighting, the stripes, the charts' heights, where the promise's label goes, finding the bar under a pointer, the keys, the focus, the tables, the notices, the challenges, the animation and the links. Only the few words that are named above are proved. Of the notices, just one thing is proved: the months chosen for them include the earliest past month whose applicants are still waiting (`notice.stet`). No rule above relies on a check at run time.
 
-`model.tests` is a second office, which shares only the text of the arrivals with the real one, and has to stay that separate. `audit.tests` compares the books, bars, figures, highlighting, standings and shares with it for generated plans and days. `page_audit.tests` reads the page itself back against it, in years that between them earn every verdict, frame by frame through a month, and while the desk's buttons are pressed at random. `story.tests` goes through every passage, in windows from a desktop's down to one at 400% zoom. `desk.tests` presses each of the desk's buttons by keyboard until it's unavailable, and `inspector.tests` tries every chart's keys with each modifier. The page hasn't been tried with a screen reader.
+`model.tests` is a second office, which shares only the text of the arrivals with the real one, and has to stay that separate. `audit.tests` compares the books, bars, figures, highlighting, standings, shares and typical waits with it for generated plans and days. `page_audit.tests` reads the page itself back against it, in years that between them earn every verdict, frame by frame through a month, and while the desk's buttons are pressed at random. `story.tests` goes through every passage, in windows from a desktop's down to one at 400% zoom. `desk.tests` presses each of the desk's buttons by keyboard until it's unavailable, and `inspector.tests` tries every chart's keys with each modifier. The page hasn't been tried with a screen reader.
 
 The story's figures are computed, but its sentences were written for this year's arrivals, so reread `passages.stet` if you change `year.stet`.
 
@@ -91,7 +93,7 @@ The reader promises an answer within 14, 30, 60 or 90 days. That changes how wai
 
 ## The code
 
-It's all in site/src. The rules are in `office`, `measures`, `average`, `verdict`, `report`, `promise` and `percentage`, and `year` has the arrivals. Any day's picture comes from running the office from January to that day, so it holds nothing of what happens later. `game` has the reader's state, and reports only the months that the bars have played. `playback` animates an office, and `app` lists the essay's parts in order.
+It's all in site/src. The rules are in `office`, `measures`, `average`, `typical`, `verdict`, `report`, `promise` and `percentage`, and `year` has the arrivals. Any day's picture comes from running the office from January to that day, so it holds nothing of what happens later. `game` has the reader's state, and reports only the months that the bars have played. `playback` animates an office, and `app` lists the essay's parts in order.
 
 The page uses Stet's look, icons, tabs, tooltips, toasts and data table. It leaves these:
 - Tooltips, on the bars. A bar can be two pixels wide, so one control over each chart finds the bar for a pointer, a finger or the keys.
