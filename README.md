@@ -13,45 +13,51 @@ It's written in Stet, and runs in the browser with no server. Stet's pages are e
 
 ## The rules that it keeps
 
-The proofs about an office cover any arrivals and any orders. Those about the year and its reports cover the invented arrivals, under any plan. All of them are about calls that return, so they say nothing of a panic or of numbers too large for 64 bits. None covers a view, or the state that feeds one.
+The proofs are about the figures that the page works out. How it draws and words them is [only tested](#whats-only-tested), apart from the few words that are quoted below. A proof about the office holds for any arrivals and any orders, and one about the year or its reports holds for the invented arrivals and any orders. They all trust Stet's compiler and runtime, and none rules out a panic or a number too large for 64 bits.
+
+Some rules say that a figure won't change later. That's whatever orders come next, but not after Undo or "Start over" takes back a month that had begun, since that makes a different year.
 
 **Applications received always equal those closed plus those still open.**
-- Proved of every office, where they're also the very same applications (`office.stet`).
-- Proved: each month of a plan has one report, whose three counts are the office's own at that month's end (`report.stet`).
-- Proved: the pile that a report starts from is the office's own too, and is the one that the report before it ended with. The sentence about it is left out just when both counts are zero, and says "grew" just when the second is larger (`commentary.stet`). Its other words and its printed numbers are only tested.
-- Proved: each application has just one bar, at its own place. The open bars are those of the people still waiting, and each is as tall as that wait so far (`bars.stet`).
+- Proved: the counts add up, and they're the very same applications, so nobody is lost or counted twice (`office.stet`).
+- Proved: each month that's run has one report, whose three counts are the office's own at that month's end. It starts from the pile that the month before ended with (`report.stet`).
+- Proved: the report's sentence about the pile says "grew" just when the pile grew, and is left out just when the month began and ended with nobody waiting (`commentary.stet`).
+- Proved: each application has just one bar, in the order that they came in. The open bars are those of the people still waiting, and each is as tall as that wait so far (`bars.stet`).
 - Proved: on any day, the office has received all of the year's earlier arrivals and no others (`year.stet`). Reading the arrivals from their text is only tested.
 
 **Unfinished cases are never treated as having a known final wait.**
-- Proved: the headline averages only closed cases, and a bar is marked finished only if its case has closed, and then at its true height.
-- Proved: once a month's 30 days are over, its eventual wait counts all of its applicants. It's "at least" while any of them is waiting, and known otherwise. The same goes for each kind of case on its own (`measures.stet`, `calendar.stet`).
-- Proved: an "at least" is rounded down for the page, and the other readings go to the nearest day (`lens.stet`, `series.stet`). Put into words, it begins "at least". The large figures above each chart have their own wording, which is only tested.
-- Proved: while any of a month's applicants is waiting, the line for their eventual wait in a dot's tip gives no figure without "at least" (`series.stet`). Joining the lines, and giving each dot its month's tip, are only tested.
-- Proved: from any day to any later one, a known wait never changes and an "at least" is never undercut. That's true of the exact average and of the whole days that are shown, for a month or one kind of its cases, whatever orders come next (`foresight.stet`). It doesn't outlast undoing a month that had begun by the first day, since that makes a different year.
-- Proved: once a month is over, the typical wait is the middle one among all of its applicants, or all with one kind of case, with an open case counted by its days so far. They're the same people whom that month's or kind's counts are about. It's a plain figure just when half of them or more have been answered within it, and "at least" otherwise (`typical.stet`). That a row or a notice asks about the right month and kind is only tested.
-- Proved: a plain typical wait never changes, and an "at least" is never undercut, whatever orders come next (`typical_foresight.stet`). That doesn't outlast undoing such a month either.
+- Proved: the headline averages just the cases that closed in the last 30 days, and the age of open cases just those still open (`measures.stet`).
+- Proved: a bar is marked finished only if its case has closed, and then it's as tall as that wait (`bars.stet`).
+- Proved: once a month is over, its eventual wait counts all of its applicants. It's "at least" while any of them is waiting, and a plain figure otherwise. The same goes for each kind of case on its own (`measures.stet`, `calendar.stet`).
+- Proved: an average that's "at least" is rounded down, and the others go to the nearest day. In words, such a wait begins "at least", and so does its figure in a tip on the year's chart (`lens.stet`, `series.stet`).
+- Proved: once a month is over, its [typical wait](#the-typical-wait) is the middle one among all of its applicants, with an open case counted by its days so far. It's a plain figure just when half of them or more have been answered within it, and "at least" otherwise. The same goes for each kind of case on its own (`typical.stet`).
+- Proved: a plain eventual or typical wait never changes later, and an "at least" never turns out to be too high (`foresight.stet`, `typical_foresight.stet`).
 
 **An improvement is called misleading only when the headline falls while the waiting cases grow older on average.**
-- Proved of the exact averages in every report. It's also proved that the verdict is given whenever the figures, rounded to whole days, show both changes (`verdict.stet`).
+- Proved: a month is called misleading just when its figures, in whole days, show both changes. The exact averages have then made both changes too, so rounding can let a month off but never accuses one (`verdict.stet`).
 - Proved: the figures that a report compares are the office's own, at the start and the end of its month (`report.stet`).
-- Proved: each of the other verdicts is true of those whole days. If there are two headlines to compare and the pile shows as older, the verdict says so. The words on each stamp are only tested.
+- Proved: each of the other verdicts is true of those whole days. If there are two headlines to compare and the pile shows as older, the verdict says so. A pile that began the month empty has no age, so it never counts as older (`verdict.stet`).
 
 **In time, late and can't tell yet add up to those who applied, and the three kinds add up to All.**
-- Proved of every office and promise, in each of those four counts. Each count is also of just the people that its rule gives, as is the count of those waiting who are late, and each bar's standing follows the same rule (`promise.stet`).
-- Proved: each share is of the people that [its rule](#the-promise) names, and is rounded as the rule says. Once a month is over, its share is a range just when some can't be told yet. It's never a plain 100% while one of its applicants is late or could be. Put into words, a range begins "between" (`percentage.stet`). The large figures have their own wording, which is only tested, as are the printed numbers.
+- Proved: both sums hold under every promise. Each count takes in just the people that [its rule](#the-promise) names, and so does the count of those waiting who are already late. Each bar is judged by the same rule (`promise.stet`).
+- Proved: each share is of the people that its rule names, and is rounded as the rule says. Once a month is over, its share is a range just when some can't be told yet, and in words a range begins "between". It's never a plain 100% while one of its applicants is late or could be (`percentage.stet`).
 
 **Under one promise, nobody in time or late ever changes sides, a range only narrows, and the final share lies within it.**
-- Proved from any day to any later one, whatever orders come next, for each bar and for the whole percentages of a month or one kind of its cases. A share that's one figure never changes (`promise_foresight.stet`). As with "at least", it doesn't outlast undoing a month that had begun by the first day.
+- Proved of each bar, and of the share of a month or of one kind of its cases. Once such a share is one figure, it never changes (`promise_foresight.stet`).
 
 **The clerk follows the reader's orders.**
-- Proved: running a month adds its order, and "Same to year's end" repeats the last until December (`tenure.stet`).
-- Proved: "Start over" erases every order, and Undo straight after it gives back exactly that year. While the year has any orders, Undo drops just the last. That a reload forgets the erased year, and changing the measure doesn't, is only tested.
-- Proved: each day is worked under its month's order (`year.stet`). The prover adds that any code from the page's runtime has to keep to that too, but a day's work calls none. A free clerk takes the case which that order puts first, and a tie goes to whichever came in first (`office.stet`).
-- Proved: a case closes after just its days of work, even if the order changes meanwhile, and the clerk never idles while anyone waits.
+- Proved: running a month adds its order, and "Same to year's end" repeats the last order through December (`tenure.stet`).
+- Proved: "Start over" erases every order, and Undo straight after it gives back exactly that year. While the year has any orders, Undo drops just the last (`tenure.stet`).
+- Proved: each day is worked under its month's order (`year.stet`). A free clerk takes the case which that order puts first, and a tie goes to whichever came in first (`office.stet`).
+- Proved: a case closes after just its days of work, even if the order changes meanwhile, and the clerk never idles while anyone waits (`office.stet`).
+
+No rule above relies on a check at run time.
 
 ### What's only tested
 
-All that the page draws and says is only tested: which office, day, month and promise each part is given, the figures' wording, the highlighting, the stripes, the charts' heights, where the promise's label goes, finding the bar under a pointer, the keys, the focus, the tables, the notices, the challenges, the animation and the links. Only the few words that are named above are proved. Of the notices, just one thing is proved: the months chosen for them include the earliest past month whose applicants are still waiting (`notice.stet`). No rule above relies on a check at run time.
+- **Which figure goes where:** the office, day, month, kind and promise that each table row, notice, tip and chart is given.
+- **The words:** the printed numbers, the stamps, the challenges and the notices. The large figures have wording of their own, so even their "at least" and "between" are only tested. One thing is proved of the notices: the months chosen for them include the earliest past month whose applicants are still waiting (`notice.stet`).
+- **The drawing:** whom each measure highlights, the stripes, the charts' heights, the labels and the animation.
+- **The controls:** that each button does what it says, the keys, the focus, finding the bar under a pointer, keeping the year and the promise in the address, and what a reload forgets.
 
 `model.tests` is a second office, which shares only the text of the arrivals with the real one, and has to stay that separate. `audit.tests` compares the books, bars, figures, highlighting, standings, shares and typical waits with it for generated plans and days. `page_audit.tests` reads the page itself back against it, in years that between them earn every verdict, frame by frame through a month, and while the desk's buttons are pressed at random. `story.tests` goes through every passage, in windows from a desktop's down to one at 400% zoom. `desk.tests` presses each of the desk's buttons by keyboard until it's unavailable, and `inspector.tests` tries every chart's keys with each modifier. The page hasn't been tried with a screen reader.
 
