@@ -1,5 +1,5 @@
 import test_tabs { BrowserTab, css }
-import ./helpers { open_at, read, settle }
+import ./helpers { open_at, open_with, read, settle }
 
 with test_tabs
 
@@ -87,4 +87,12 @@ test "on a phone, the typical wait has its own line under the eventual wait" {
     expect (typical.x, typical.width) == (eventual[row].x, eventual[row].width)
     expect typical.y >= eventual[row].y + eventual[row].height
   }
+}
+
+// A fraction of a pixel is enough for an ellipsis, and overflow is measured in whole ones. So the
+// word has to fit a slightly narrower phone too.
+test "on the narrowest phone, Tangled is whole" {
+  set_time_limit(2m)
+  tab = open_with(:finger, each(320, 312), "year=ooooeenneo&promise=14")
+  expect not tab.overflows_horizontally(css(".breakdown td", text: "Tangled"))
 }

@@ -1,4 +1,4 @@
-import test_tabs { BrowserTab, css, open_tab, wait }
+import test_tabs { BrowserTab, css, open_blank_tab, open_tab, wait }
 import ./office { Order }
 
 // The figures that the page tests spell out didn't come from the page's code. To work out new ones,
@@ -20,6 +20,18 @@ pub fn play(orders: [Order]) -> BrowserTab {
 pub fn open_at(query: Str) -> BrowserTab {
   tab = open_tab("/?{query}")
   tab.set_frame_rate(2)
+  tab
+}
+
+pub type Pointer = mouse | finger
+
+// Opens the page on a device of this width, without its animations. A touch screen gets larger text.
+pub fn open_with(pointer: Pointer, width: Int, query: Str) -> BrowserTab {
+  tab = open_blank_tab()
+  if pointer == :finger { tab.add_touch_screen() }
+  tab.resize(width, 800)
+  tab.set_reduced_motion(true)
+  tab.visit("/?{query}")
   tab
 }
 

@@ -1,5 +1,5 @@
 import test_tabs { BrowserTab, css, open_tab, role }
-import ./helpers { lurch, open_at, play, read, settle }
+import ./helpers { lurch, open_at, open_with, play, read, settle }
 
 with test_tabs
 
@@ -91,4 +91,12 @@ test "a promise that's always reported as kept changes no stamp, and the year ca
   expect reported_shares(tab) == List.filled(12, Text("100%"))
   expect own_shares(tab)[10..] == ["between 38% and 100%", "between 0% and 100%"]
   expect read(tab, ".stamp") == read(open_books("year=oooooooooo"), ".stamp")
+}
+
+test "on a tablet, the books' last column is whole" {
+  set_time_limit(2m)
+  tab = open_with(:finger, each(810, 820), "year=ooooeenneo&promise=14")
+  tab.click("Open the office’s books")
+  expect (own_shares(tab)[2], own_shares(tab)[11]) == ("78%", "between 0% and 39%")
+  expect not tab.overflows_horizontally(css(".history :is(.data-table, td)"))
 }
