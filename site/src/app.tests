@@ -1,5 +1,5 @@
 import test_tabs { css, open_tab }
-import ./helpers { open_at, settle }
+import ./helpers { Pointer, open_at, open_with, settle }
 
 with test_tabs
 
@@ -34,6 +34,35 @@ test "the promise's widest figures fit any window, and no table has to scroll si
       expect table.x + table.width <= sheet.x + sheet.width
     }
   }
+}
+
+// A table is tightest just after its layout changes, so these are close together there. The first
+// is what a scroll bar leaves of 320.
+const widths: List<Int> = [
+  305, 320, 360, 390, 480, 600, 640, 680, 700, 720, 740, 760, 768, 769, 780, 800, 820, 840, 880,
+  960, 1024, 1120, 1140, 1180, 1280, 1920,
+]
+
+test "at any width, with a finger or a mouse, every table and each of its cells is whole" {
+  set_time_limit(2m)
+
+  // Between them, these have the longest words and figures of both tables.
+  (query, month) = each(
+    ("year=ooooeenneo&promise=14", "December"),
+    ("year=nnnnnnnnnn&promise=90", "April"),
+    ("year=ooooooo&promise=90", "September"),
+  )
+  tab = open_with(each(Pointer.all), 320, query)
+  tab.click("Open the office’s books")
+  tab.type("Follow applicants from", month)
+  expect tab.count(css(".data-table table")) == tab.count(css("table")) == 2
+
+  cut_off = widths.filter(width => {
+    tab.resize(width, 800)
+    tab.overflows_horizontally(css("html, .data-table, td, th"))
+  })
+
+  expect cut_off == []
 }
 
 test "the page survives a reader who does things at random" {
