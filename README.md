@@ -59,7 +59,7 @@ No rule above relies on a check at run time.
 - **The drawing:** whom each measure highlights, the stripes, the charts' heights, the labels and the animation.
 - **The controls:** that each button does what it says, the keys, the focus, finding the bar under a pointer, keeping the year and the promise in the address, and what a reload forgets.
 
-`model.tests` is a second office, which shares only the text of the arrivals with the real one, and has to stay that separate. `audit.tests` compares the books, bars, figures, highlighting, standings, shares and typical waits with it for generated plans and days. `page_audit.tests` reads the page itself back against it, in years that between them earn every verdict, frame by frame through a month, and while the desk's buttons are pressed at random. `story.tests` goes through every passage, in windows from a desktop's down to one at 400% zoom. `desk.tests` presses each of the desk's buttons by keyboard until it's unavailable, and `inspector.tests` tries every chart's keys with each modifier. The page hasn't been tried with a screen reader.
+`model.tests` is a second office, which shares only the text of the arrivals with the real one, and has to stay that separate. `audit.tests` compares the books, bars, figures, highlighting, standings, shares and typical waits with it for generated plans and days. `page_audit.tests` reads the page itself back against it, in years that between them earn every verdict, frame by frame through a month, and while the desk's buttons are pressed at random. `app.tests` checks that no table or cell is cut off, at 26 widths with a finger and with a mouse. `story.tests` goes through every passage, in windows from a desktop's down to one at 400% zoom. `desk.tests` presses each of the desk's buttons by keyboard until it's unavailable, and `inspector.tests` tries every chart's keys with each modifier. The page hasn't been tried with a screen reader.
 
 The story's figures are computed, but its sentences were written for this year's arrivals, so reread `passages.stet` if you change `year.stet`.
 
@@ -82,6 +82,10 @@ The reader promises an answer within 14, 30, 60 or 90 days. That changes how wai
 
 - The ticket didn't say how to count someone who is still waiting, and an unfinished case has no final wait. So it counts for its days so far, and the typical wait is "at least" the middle one. Once half of the group or more have been answered within that many days, nobody who is waiting can move it, and it's a plain figure. That can be long before the eventual wait is known.
 - Each row of the desk's table gives it for that row's own people, and "What it could say" for each month that it names. Nothing else uses it, and the promise has no effect on it.
+
+## On any screen
+
+- From 320 pixels up, with a finger or a mouse, both tables show every word and figure whole, and neither scrolls sideways. The books are cards on a phone, and have smaller text on a narrow tablet.
 
 ## Where the brief was silent
 

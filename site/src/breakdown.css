@@ -16,16 +16,23 @@
 }
 
 /* Cards would part the counts that are here to be compared. So they keep their columns, and a row's
-   share and waits go on lines below them. */
+   share and waits go on lines below them. No column is narrower than its longest word. */
 @container (width < 41rem) {
-  .breakdown :global(table), .breakdown :global(thead), .breakdown :global(tbody) {
-    display: block;
+  .breakdown :global(table) {
+    display: grid;
+    grid-template-columns:
+      minmax(min-content, 1.25fr) minmax(min-content, 1.1fr) minmax(min-content, 1fr)
+      minmax(min-content, 0.9fr) minmax(min-content, 1.25fr);
     min-width: 0;
   }
 
-  .breakdown :global(tr) {
+  .breakdown :global(:is(thead, tbody, tr)) {
     display: grid;
-    grid-template-columns: 1.25fr 1.1fr 1fr 0.9fr 1.25fr;
+    grid-column: 1 / -1;
+    grid-template-columns: subgrid;
+  }
+
+  .breakdown :global(tr) {
     align-items: end;
     gap: 0.2rem 0;
     height: auto;

@@ -25,7 +25,8 @@ pub fn open_at(query: Str) -> BrowserTab {
 
 pub type Pointer = mouse | finger
 
-// Opens the page on a device of this width, without its animations. A touch screen gets larger text.
+// Opens the page on a device of this width, without its animations. A touch screen gets larger
+// text.
 pub fn open_with(pointer: Pointer, width: Int, query: Str) -> BrowserTab {
   tab = open_blank_tab()
   if pointer == :finger { tab.add_touch_screen() }
