@@ -1,4 +1,4 @@
-import test_tabs { css, open_tab }
+import test_tabs { BrowserTab, css, open_tab }
 import ./helpers { lurch, open_at, play, read, settle }
 
 with test_tabs
@@ -91,4 +91,50 @@ test "Back doesn't undo a promise, and a promise doesn't forget the erased year"
   tab.back()
   tab.click("Undo")
   expect tab.is_checked("90 days") and tab.address() == "/?year=ne&promise=90"
+}
+
+// Returns the copied link's path, query and fragment.
+fn copy_address(tab: BrowserTab) -> Text {
+  tab.click("Copy a link to this year")
+  link = tab.copied() else panic("nothing was copied")
+  "/?{link.cut('?').1 else panic("a link has a query")}"
+}
+
+test "the followed month outlasts a reload, and goes in the copied link" {
+  set_time_limit(2m)
+  tab = open_at("year=eeeeoooooo")
+  tab.type("Follow applicants from", "May")
+  expect tab.address() == "/?year=eeeeoooooo&follow=may"
+  link = copy_address(tab)
+  expect link == "/?year=eeeeoooooo&follow=may#office"
+
+  tab.reload()
+  for opened in [tab, open_tab(link, browser: "friend")] {
+    expect read(opened, ".breakdown tbody tr")[3] == "All 20 16 4 0 80% 20 days 2 days"
+    expect read(opened, ".rival .measure-eventual dt") == List.filled(4, Text("May’s share"))
+    expect read(opened, ".desk [aria-selected=true] .name") == ["The headline"]
+  }
+}
+
+test "a link can follow a month that's yet to come, and starting over and Undo leave it alone" {
+  set_time_limit(2m)
+  tab = open_at("year=ooo&promise=14&follow=june")
+  expect read(tab, ".breakdown tbody td:nth-child(6)")[3] == "too early to say"
+  for (button, address) in [
+    ("Start over", "/?year=&promise=14&follow=june"),
+    ("Undo", "/?year=ooo&promise=14&follow=june"),
+    ("30 days", "/?year=ooo&follow=june"),
+  ] {
+    tab.click(button)
+    expect tab.value("Follow applicants from") == "june" and tab.address() == address
+  }
+}
+
+test "anything but a month's full name in lower case picks none, and leaves the address" {
+  set_time_limit(2m)
+  tab = open_at("year=eeeeoooooo&follow={each("May", "5", "", "sep")}")
+  expect tab.value("Follow applicants from") == "april"
+  expect read(tab, ".breakdown tbody tr")[3].starts_with("All 31 ")
+  expect tab.address() == "/?year=eeeeoooooo"
+  expect copy_address(tab) == "/?year=eeeeoooooo#office"
 }
