@@ -1,4 +1,6 @@
+import random
 import test_tabs { BrowserTab, css, open_tab }
+import ./calendar { Month }
 import ./helpers { lurch, open_at, play, read, settle }
 
 with test_tabs
@@ -137,4 +139,44 @@ test "anything but a month's full name in lower case picks none, and leaves the 
   expect read(tab, ".breakdown tbody tr")[3].starts_with("All 31 ")
   expect tab.address() == "/?year=eeeeoooooo"
   expect copy_address(tab) == "/?year=eeeeoooooo#office"
+}
+
+// All that depends on the reader's choices, apart from the measure and the slider, which only
+// change how it's looked at.
+fn figures(tab: BrowserTab) -> List<Text> {
+  read(tab, ".desk .readout, .desk .verdict, .checklist, .promise, .rivals, #portal")
+}
+
+const buttons: List<Text> = [
+  "Easiest first", "Same to year’s end", "Undo", "Start over", "14 days", "30 days", "90 days",
+]
+
+// A session takes seconds in a browser, so this draws a few from seeds, and takes no parameters.
+test "whatever the reader has done, their address and their link show a friend the same figures" {
+  set_time_limit(2m)
+  var rng = random.new(each(1, 2, 3))
+  tab = open_at("year=ne")
+  friend = open_tab("/", browser: "friend")
+  friend.set_frame_rate(2)
+  tab.click("run the office yourself")
+  for round in 0..4 {
+    if rng.below(3) > 0 {
+      tab.type("Follow applicants from", Month.all[rng.below(12)].label)
+    }
+
+    for _ in 0..2 {
+      button = buttons[rng.below(buttons.size)]
+      if tab.is_enabled(button) { tab.click(button) }
+    }
+
+    if round == 2 { tab.back() }
+    settle()
+    var addresses: List<Text> = [tab.address()]
+    if tab.is_enabled("Copy a link to this year") { addresses.push(copy_address(tab)) }
+    for address in addresses {
+      friend.visit("/?elsewhere")  // A change of fragment alone wouldn't load the page again.
+      friend.visit(address)
+      expect figures(friend) == figures(tab)
+    }
+  }
 }
