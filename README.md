@@ -2,7 +2,7 @@
 
 An interactive essay on why a published processing time differs from what applicants experience. One invented permit office has three honest waiting times: the average for the cases that it closed in the last 30 days (the headline), the age of those still open, and the eventual wait of one month's applicants.
 
-Scroll through the story, and then run the office through the same surge, taking the oldest, the newest or the easiest first each month. Every application is a bar that grows until it's closed. Choose a measure to highlight whom it leaves out. Point at a bar, tap it or use the arrow keys to see whose it is. Promise an answer within so many days, and see for whom that's kept. Your year and your promise are kept in the address, so they can be reloaded or shared.
+Scroll through the story, and then run the office through the same surge, taking the oldest, the newest or the easiest first each month. Every application is a bar that grows until it's closed. Choose a measure to highlight whom it leaves out. Point at a bar, tap it or use the arrow keys to see whose it is. Promise an answer within so many days, and see for whom that's kept. Your year, your promise and the month that you follow are kept in the address, so they can be reloaded or shared.
 
 It's written in Stet, and runs in the browser with no server. Stet's pages are experimental, and this one has been tried only in Chromium.
 
@@ -57,9 +57,9 @@ No rule above relies on a check at run time.
 - **Which figure goes where:** the office, day, month, kind and promise that each table row, notice, tip and chart is given.
 - **The words:** the printed numbers, the stamps, the challenges and the notices. The large figures have wording of their own, so even their "at least" and "between" are only tested. One thing is proved of the notices: the months chosen for them include the earliest past month whose applicants are still waiting (`notice.stet`).
 - **The drawing:** whom each measure highlights, the stripes, the charts' heights, the labels and the animation.
-- **The controls:** that each button does what it says, the keys, the focus, finding the bar under a pointer, keeping the year and the promise in the address, and what a reload forgets.
+- **The controls:** that each button does what it says, the keys, the focus, finding the bar under a pointer, keeping the year, the promise and the followed month in the address, and what a reload forgets.
 
-`model.tests` is a second office, which shares only the text of the arrivals with the real one, and has to stay that separate. `audit.tests` compares the books, bars, figures, highlighting, standings, shares and typical waits with it for generated plans and days. `page_audit.tests` reads the page itself back against it, in years that between them earn every verdict, frame by frame through a month, and while the desk's buttons are pressed at random. `app.tests` checks that no table or cell is cut off, at 26 widths with a finger and with a mouse. `story.tests` goes through every passage, in windows from a desktop's down to one at 400% zoom. `desk.tests` presses each of the desk's buttons by keyboard until it's unavailable, and `inspector.tests` tries every chart's keys with each modifier. The page hasn't been tried with a screen reader.
+`model.tests` is a second office, which shares only the text of the arrivals with the real one, and has to stay that separate. `audit.tests` compares the books, bars, figures, highlighting, standings, shares and typical waits with it for generated plans and days. `page_audit.tests` reads the page itself back against it, in years that between them earn every verdict, frame by frame through a month, and while the desk's buttons are pressed at random. `app.tests` checks that no table or cell is cut off, at 26 widths with a finger and with a mouse. `share.tests` makes random choices, and opens the address and the copied link in another browser. `story.tests` goes through every passage, in windows from a desktop's down to one at 400% zoom. `desk.tests` presses each of the desk's buttons by keyboard until it's unavailable, and `inspector.tests` tries every chart's keys with each modifier. The page hasn't been tried with a screen reader.
 
 The story's figures are computed, but its sentences were written for this year's arrivals, so reread `passages.stet` if you change `year.stet`.
 
@@ -73,8 +73,16 @@ The reader promises an answer within 14, 30, 60 or 90 days. That changes how wai
 - Percentages are rounded down, but the top of a range up. A share of nobody is "no one to count".
 - The desk's table splits the followed month into Simple, Routine, Tangled and All. Each row's share and eventual wait go by its own people. Until the month is over, it counts those who have applied so far.
 - The desk's figures and table keep up with the bars. The books and the notices move on at each month's end. The books give the reported share as it was at that month's end, and the month's own as it's known today, both under the present promise.
-- The four offices follow the month that's picked at the desk, and April until one is picked.
 - Only the desk's chart shows the promise, and it's always tall enough for the promise's line. Its late bars are striped. The line's label hides no bar: it's beside the chart, or on a phone in the key below it.
+
+## The followed month
+
+A copied link opens with the year, the promise and the picked month that its sender had.
+
+- Once a month is picked at the desk, the address and the copied link keep it, as `&follow=may`: its full name in lower case. Until then they have no `follow`. Any other value means that no month is picked, and is dropped from the address.
+- Opening such a link counts as picking that month, even if the year hasn't reached it. The desk still opens on the headline.
+- The four offices follow the month that's picked, and April until one is.
+- Undo, "Start over" and Back leave the month alone. Picking one keeps the rest of the address, and doesn't move the page.
 
 ## The typical wait
 

@@ -113,14 +113,14 @@ test "Undo straight after starting over brings back the year, and then drops a m
   tab.click(css(".desk .readout.measure-open_age"))
   tab.click("Undo")
   settle()
-  expect tab.address() == "/?year=ooneoo"
+  expect tab.address() == "/?year=ooneoo&follow=may"
   expect read(tab, ".desk .ledger") == ["143 received = 116 closed + 27 still open"]
   expect tab.count(css(".checklist .done")) == 3
   tab.type("Follow applicants from", "April")  // The four offices follow this too.
   expect read(tab, parts) == before
 
   tab.click("Undo")
-  expect tab.address() == "/?year=ooneo"
+  expect tab.address() == "/?year=ooneo&follow=april"
 }
 
 test "running a month or reloading forgets the erased year" {

@@ -1,5 +1,6 @@
 // The reader's own office, which several parts of the essay show.
 import router
+import url
 import ./calendar { Month, days_in_month, last_full_month }
 import ./office { Order }
 import ./playback { playback }
@@ -11,7 +12,7 @@ import ./year { Plan, last_day, office_on }
 
 pub var tenure = Tenure.from_code(router.query("year") else "")
 pub var promise = Promise.from_code(router.query("promise") else "")
-pub var chosen_month: Month? = none
+pub var chosen_month = Month.from_name(router.query("follow") else "")
 
 // The plan runs ahead of the bars while a month is playing, so views are given `reported_plan`.
 live plan = @tenure.plan()
@@ -39,32 +40,41 @@ pub fn start_over() { @tenure.start_over() }
 pub fn make_promise(chosen: Promise) { @promise = chosen }
 pub fn follow(month: Month) { @chosen_month = month }
 
-// The address follows the year and the promise, not the other way round, so Back undoes neither.
-task keep_in_address {
-  restart on @tenure, @promise, router.url
+// The reader's choices, as both the address and the copied link give them.
+pub live query = {
+  var text = ""
+  url.add_param(edit text, "year", @tenure.code())
+  if @promise.code() is some(days) { url.add_param(edit text, "promise", days) }
+  if @chosen_month is some(month) { url.add_param(edit text, "follow", month.name) }
+  text
+}
 
-  code = @tenure.code()
-  if code == (router.query("year") else "") and @promise.code() == router.query("promise") {
+const own_parameters: List<Text> = ["year", "promise", "follow"]
+
+// The address follows the choices, not the other way round, so Back undoes none of them.
+task keep_in_address {
+  restart on @query, router.url
+
+  if @tenure.code() == (router.query("year") else "")
+      and @promise.code() == router.query("promise")
+      and @chosen_month?.name == router.query("follow") {
     return
   }
 
-  (days, section) = (@promise.days, router.fragment())
-  own: Href = if section.is_empty() {
-    "?year={code}&promise={days}"
-  } else {
-    "?year={code}&promise={days}#{section}"
-  }
-
-  address = router.with_current_query(own)
-  router.replace(
-    if @promise.code() is none { without("&promise={days}", address) } else { address }
-  )
+  router.replace(with_choices(router.url, @query))
 }
 
-// The router can replace a parameter, but has no way to drop one. An address that's too odd to put
-// together again keeps it.
-fn without(parameter: Str, address: Href) -> Href {
-  path = router.url.cut('#').0.cut('?').0
-  query = address.cut('?').1 else panic("the address has a year")
-  Href.on_this_site("{path}?{query.replace(parameter, "")}") else address
+// Keeps the address's other parameters and its fragment. The router can replace a parameter, but has
+// no way to drop one.
+fn with_choices(address: Str, choices: Str) -> Href {
+  page = address.cut('#').0
+  var relative = "?{choices}"
+  for parameter in (page.cut('?').1 else "").split('&') {
+    is_own = own_parameters.any(name => url.find_param(parameter, name) is not none)
+    if not is_own and not parameter.is_empty() { relative.add("&{parameter}") }
+  }
+
+  // A browser escapes all that an Href can't hold, apart from a backslash.
+  relative.add(address[page.size..])
+  safe_href(relative.replace(`\`, "%5C")) else panic("a query is a safe address")
 }

@@ -13,8 +13,7 @@ action copy_link() {
   skip if running
 
   here = window.location
-  promise = if game.promise.code() is some(code) { "&promise={code}" } else { "" }
-  link = "{here.origin}{here.pathname}?year={game.tenure.code()}{promise}#office"
+  link = "{here.origin}{here.pathname}?{game.query}#office"
   if await Clipboard.write(link) {
     toasts.show("Link copied.", kind: :success)
   } else {

@@ -1,7 +1,7 @@
 import random
 import test_tabs { BrowserTab, css, open_tab }
 import ./calendar { Month }
-import ./helpers { lurch, open_at, play, read, settle }
+import ./helpers { lurch, open_at, open_with, play, read, settle }
 
 with test_tabs
 
@@ -139,6 +139,35 @@ test "anything but a month's full name in lower case picks none, and leaves the 
   expect read(tab, ".breakdown tbody tr")[3].starts_with("All 31 ")
   expect tab.address() == "/?year=eeeeoooooo"
   expect copy_address(tab) == "/?year=eeeeoooooo#office"
+}
+
+test "picking a month keeps the rest of the address and the page still, and Back doesn't undo it" {
+  set_time_limit(2m)
+  tab = open_with(:mouse, each(1280, 390), "lang=cy&year=ne")
+  tab.click("run the office yourself")
+  tab.focus("Follow applicants from")
+  before = tab.bounding_box(css(".desk .plot"))
+  tab.type("Follow applicants from", "January")
+  expect tab.address() == "/?year=ne&follow=january&lang=cy#office"
+  expect tab.is_focused("Follow applicants from")
+
+  // On a phone the words above the bars wrap, and the browser makes up for that in whole pixels.
+  expect (tab.bounding_box(css(".desk .plot")).y - before.y).abs() < 1.0
+  tab.back()
+  expect tab.value("Follow applicants from") == "january"
+  expect tab.address() == "/?year=ne&follow=january&lang=cy"
+}
+
+test "an odd address loses a follow that's no month, and keeps its other parts" {
+  set_time_limit(2m)
+  (rest, kept) = each(
+    (`from=a\b#c\d`, "&from=a%5Cb#c%5Cd"),
+    ("next=/a?b&following=may", "&next=/a?b&following=may"),
+    ("q=%26follow%3D#a?follow=5", "&q=%26follow%3D#a?follow=5"),
+    ("follow=may&%66ollow=june&&follow", ""),
+  )
+  tab = open_at("follow=May&year=ne&{rest}")
+  expect tab.address() == "/?year=ne{kept}"
 }
 
 // All that depends on the reader's choices, apart from the measure and the slider, which only
