@@ -1,5 +1,5 @@
 import test_tabs { css, open_tab }
-import ./helpers { open_at, read, settle }
+import ./helpers { open_at, open_with, read, settle }
 
 with test_tabs
 
@@ -52,4 +52,24 @@ test "the promise's label is in view and clear of the bars, in a wide window or 
     expect table.x + table.width <= holder.x + holder.width
     expect not tab.overflows_horizontally(css(".breakdown td"))
   }
+}
+
+test "the measure's line is drawn, and its label covers no bar" {
+  set_time_limit(2m)
+  (address, chart, words) = each(
+    ("year=nnnnnnnnnn&follow=march", ".desk", "at least 137 days"),
+    ("year=nnnnnn", ".desk", "5 days"),
+    ("#scene-left_out", ".stage", "5 days"),
+  )
+  width = each(390, 1280)
+  tab = open_with(:mouse, width, address)
+  if address.contains("follow") { tab.click(css(".desk .readout.measure-eventual")) }
+  expect tab.bounding_box(css("{chart} .level")).width
+    == tab.bounding_box(css("{chart} .plot")).width
+
+  labels = read(tab, "{chart} .level span")
+  if width == 390 and labels.is_empty() { return }  // A phone may leave it off.
+  expect labels == [words]
+  label = tab.bounding_box(css("{chart} .level span"))
+  expect tab.bounding_boxes(css("{chart} .bar")).count(bar => label.overlaps(bar)) == 0
 }
