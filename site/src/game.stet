@@ -64,8 +64,8 @@ task keep_in_address {
   router.replace(with_choices(router.url, @query))
 }
 
-// Keeps the address's other parameters and its fragment. The router can replace a parameter, but has
-// no way to drop one.
+// Keeps the address's other parameters and its fragment. The router can replace a parameter, but
+// has no way to drop one.
 fn with_choices(address: Str, choices: Str) -> Href {
   page = address.cut('#').0
   var relative = "?{choices}"

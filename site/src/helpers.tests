@@ -40,3 +40,22 @@ pub fn open_with(pointer: Pointer, width: Int, query: Str) -> BrowserTab {
 pub fn settle() { wait(5s) }
 
 pub fn read(tab: BrowserTab, selector: Str) -> List<Text> { tab.texts(css(selector)) }
+
+// Each line's label that shows has to be whole, and inside its sheet. It has to be clear of all the
+// room that bars can take, of the scale's numbers, of the words round the chart and of any other
+// label.
+pub fn expect_labels_clear(tab: BrowserTab, sheet: Str) {
+  selector = "{sheet} :is(.level, .deadline) span"
+  if read(tab, selector).is_empty() { return }
+  expect not tab.overflows_horizontally(css(selector))
+
+  (labels, holder) = (tab.bounding_boxes(css(selector)), tab.bounding_box(css(sheet)))
+  parts = tab.bounding_boxes(
+    css("{sheet} :is(.plot, .gridline *, .months, .ledger, .promise-key p, figcaption)")
+  )
+
+  for place, label in labels {
+    expect holder.x < label.x and label.x + label.width < holder.x + holder.width
+    expect (parts + labels[..place]).filter(part => label.overlaps(part)) == []
+  }
+}

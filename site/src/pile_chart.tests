@@ -1,5 +1,5 @@
 import test_tabs { css, open_tab }
-import ./helpers { open_at, open_with, read, settle }
+import ./helpers { Pointer, expect_labels_clear, open_at, open_with, read, settle }
 
 with test_tabs
 
@@ -72,4 +72,31 @@ test "the measure's line is drawn, and its label covers no bar" {
   expect labels == [words]
   label = tab.bounding_box(css("{chart} .level span"))
   expect tab.bounding_boxes(css("{chart} .bar")).count(bar => label.overlaps(bar)) == 0
+}
+
+test "wherever the two lines are, neither's label hides anything" {
+  set_time_limit(2m)
+
+  // Between them, these put a measure on, just above and just below the promise, near the top and
+  // the foot of the chart, with labels of one line and of two.
+  (query, pointer) = each(
+    ("year=oooooo&follow=july", Pointer.mouse),
+    ("year=oooonn&follow=may", Pointer.finger),
+    ("year=nnnnnnnnnn&follow=march", Pointer.mouse),
+    ("year=nn&follow=april", Pointer.finger),
+  )
+  tab = open_with(pointer, 1280, query)
+  for (width, promises) in [(1280, [14, 30]), (960, [60, 90]), (640, [14, 90]), (320, [30, 60])] {
+    tab.resize(width, 700)
+    for days in promises {
+      tab.click("{days} days")
+      for measure in ["headline", "open_age", "eventual"] {
+        tab.click(css(".desk .readout.measure-{measure}"))
+        expect_labels_clear(tab, ".dashboard")
+        if width >= 640 {
+          expect read(tab, ".desk .level") == read(tab, ".desk [aria-selected=true] .figure")
+        }
+      }
+    }
+  }
 }

@@ -1,5 +1,5 @@
 import test_tabs { BoundingBox, BrowserTab, becomes_true, css, open_blank_tab }
-import ./helpers { play, read, settle }
+import ./helpers { expect_labels_clear, play, read, settle }
 
 with test_tabs
 
@@ -111,5 +111,18 @@ test "in any small window, every passage's chart has room for its bars and is wh
     expect tab.bounding_box(css(".stage .plot")).height >= 70.0
     expect stage.y >= -1.0 and caption.y + caption.height <= F64(height)
     expect not tab.overflows_horizontally(css(".story .readout, .story .prose"))
+  }
+}
+
+test "in any window, no passage's label hides anything" {
+  set_time_limit(2m)
+  (width, height) = each((1280, 800), (820, 1180), (667, 280), (390, 750))
+  tab = open_still(width, height)
+  for scene in Scene.all.filter(scene => scene.measure is not none) {
+    bring_to_top(tab, scene)
+    expect_labels_clear(tab, ".stage")
+    if width >= 640 {
+      expect read(tab, ".stage .level") == read(tab, ".stage .readouts > :not(.resting) .figure")
+    }
   }
 }
