@@ -59,7 +59,7 @@ No rule above relies on a check at run time.
 - **The drawing:** whom each measure highlights, the stripes, the charts' heights, the labels and the animation.
 - **The controls:** that each button does what it says, the keys, the focus, finding the bar under a pointer, keeping the year, the promise and the followed month in the address, and what a reload forgets.
 
-`model.tests` is a second office, which shares only the text of the arrivals with the real one, and has to stay that separate. `audit.tests` compares the books, bars, figures, highlighting, standings, shares and typical waits with it for generated plans and days. `page_audit.tests` reads the page itself back against it, in years that between them earn every verdict, frame by frame through a month, and while the desk's buttons are pressed at random. `app.tests` checks that no table or cell is cut off, at 26 widths with a finger and with a mouse. `share.tests` makes random choices, and opens the address and the copied link in another browser. `story.tests` goes through every passage, in windows from a desktop's down to one at 400% zoom. `desk.tests` presses each of the desk's buttons by keyboard until it's unavailable, and `inspector.tests` tries every chart's keys with each modifier. The page hasn't been tried with a screen reader.
+`model.tests` is a second office, which shares only the text of the arrivals with the real one, and has to stay that separate. `audit.tests` compares the books, bars, figures, highlighting, standings, shares and typical waits with it for generated plans and days. `page_audit.tests` reads the page itself back against it, in years that between them earn every verdict, frame by frame through a month, and while the desk's buttons are pressed at random. `app.tests` checks that no table or cell is cut off, at 26 widths with a finger and with a mouse. `pile_chart.tests` checks the lines' labels in four years and four windows. `share.tests` makes random choices, and opens the address and the copied link in another browser. `story.tests` goes through every passage, in windows from a desktop's down to one at 400% zoom. `desk.tests` presses each of the desk's buttons by keyboard until it's unavailable, and `inspector.tests` tries every chart's keys with each modifier. The page hasn't been tried with a screen reader.
 
 The story's figures are computed, but its sentences were written for this year's arrivals, so reread `passages.stet` if you change `year.stet`.
 
@@ -73,7 +73,7 @@ The reader promises an answer within 14, 30, 60 or 90 days. That changes how wai
 - Percentages are rounded down, but the top of a range up. A share of nobody is "no one to count".
 - The desk's table splits the followed month into Simple, Routine, Tangled and All. Each row's share and eventual wait go by its own people. Until the month is over, it counts those who have applied so far.
 - The desk's figures and table keep up with the bars. The books and the notices move on at each month's end. The books give the reported share as it was at that month's end, and the month's own as it's known today, both under the present promise.
-- Only the desk's chart shows the promise, and it's always tall enough for the promise's line. Its late bars are striped. The line's label hides no bar: it's beside the chart, or on a phone in the key below it.
+- Only the desk's chart shows the promise, and it's always tall enough for the promise's line. Its late bars are striped.
 
 ## The followed month
 
@@ -94,6 +94,7 @@ A copied link opens with the year, the promise and the picked month that its sen
 ## On any screen
 
 - From 320 pixels up, with a finger or a mouse, both tables show every word and figure whole, and neither scrolls sideways. The books are cards on a phone, and have smaller text on a narrow tablet.
+- No line's label hides a bar, the scale's numbers or another label. Labels are in a margin beside the chart, where the measure's gives way to the promise's. In a window under 640 pixels wide, the promise's is in the key below the chart, and the measure's is left off, as its figure stands above.
 
 ## Where the brief was silent
 

@@ -6,6 +6,7 @@
 }
 
 .plot {
+  container-type: size;
   position: relative;
   border-bottom: 1px solid var(--soft-ink);
 }
@@ -58,18 +59,6 @@ svg {
 
 .level.floor { border-top-style: dashed }
 
-.level span {
-  position: absolute;
-  bottom: 0;
-  left: 0;
-  padding: 0.2em 0.55em 0.3em;
-  border-radius: 4px 4px 0 0;
-  background: var(--measure);
-  box-shadow: 1px -1px var(--sheet);
-  color: var(--sheet);
-  font: 700 0.8rem/1.2 var(--font-sans);
-}
-
 .deadline {
   position: absolute;
   inset-inline: 0;
@@ -79,16 +68,21 @@ svg {
   pointer-events: none;
 }
 
-/* Bars can cross the line almost anywhere, so its label is in a margin beside them. */
-.has-promise { padding-right: 3.8rem }
+/* Bars can cross a line almost anywhere, so its label is in a margin beside them. */
+.has-margin { padding-right: 3.9rem }
 
-.deadline span {
+.level span, .deadline span {
   position: absolute;
   left: calc(100% + 0.35rem);
-  width: 3.45rem;
+  width: 3.55rem;
   translate: 0 -50%;
   font: 700 0.8rem/1.1 var(--font-sans);
 }
+
+/* The promise's label reaches 1.1em each side of its line, and the measure's stays beyond that. */
+.level span { color: var(--measure) }
+.over-promise span { translate: 0 min(-50%, var(--down-to-promise) - 1.6em - 100%) }
+.under-promise span { translate: 0 max(-50%, var(--down-to-promise) + 1.6em) }
 
 .promise-key {
   display: flex;
@@ -109,10 +103,11 @@ svg {
   vertical-align: middle;
 }
 
-/* A phone's bars have no width to spare, so there the label is in the key. */
+/* A phone's bars have no width to spare, so there the promise's label is in the key. The measure's is
+   left off, as its figure stands above the chart. */
 @media (width < 40rem) {
-  .has-promise { padding-right: 0 }
-  .deadline span { display: none }
+  .has-margin { padding-right: 0 }
+  .level span, .deadline span { display: none }
   .line-key { display: block }
 }
 

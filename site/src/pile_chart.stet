@@ -13,13 +13,15 @@ const trail_share = 0.045
 const stripe_share = 0.04
 
 // The drawing's own units are applications across and days up. A calm chart highlights a bar with a
-// strip under its foot, and not a wash behind it.
+// strip under its foot, and not a wash behind it. The lines' labels go in a margin, which a chart
+// that ever has a line keeps throughout, so that its bars stay still.
 pub view PileChart(
   office: Office,
   scale: Scale,
   lens: Lens? = none,
   featured: Int? = none,
   is_calm: Bool = false,
+  has_margin: Bool = false,
   promise: Promise? = none,
 ) {
   live bars = bars_of(office)
@@ -29,7 +31,7 @@ pub view PileChart(
     class="pile"
     class.has-lens={lens is not none}
     class.calm={is_calm}
-    class.has-promise={promise is not none}
+    class.has-margin={has_margin}
   >
     <div class="plot">
       <svg
@@ -51,7 +53,9 @@ pub view PileChart(
       </svg>
       <Gridlines scale={scale}/>
       if promise is some(made) { <PromiseLine promise={made} scale={scale}/> }
-      if lens is some(chosen) { <Level lens={chosen} office={office} scale={scale}/> }
+      if lens is some(chosen) {
+        <Level lens={chosen} office={office} scale={scale} promise={promise}/>
+      }
       <Inspector bars={@bars} scale={scale} featured={featured} promise={promise}/>
     </div>
     <MonthAxis office={office} scale={scale}/>
@@ -75,15 +79,18 @@ view Column(bar: Bar, is_highlighted: Bool, is_calm: Bool, is_late: Bool, trail:
   </g>
 }
 
-// A line across the bars, at the height of the measure.
-view Level(lens: Lens, office: Office, scale: Scale) {
+// A line across the bars, at the height of the measure. Its label gives way to the promise's.
+view Level(lens: Lens, office: Office, scale: Scale, promise: Promise?) {
   live reading = lens.measure.read(office, lens.month)
 
   if @reading.level() is some(days) {
     <div
       class="level measure-{lens.measure.name}"
       class.floor={@reading is :at_least(_)}
+      class.over-promise={promise is some(made) and days >= made.days}
+      class.under-promise={promise is some(made) and days < made.days}
       style.bottom="{scale.percent_up(days)}%"
+      style.--down-to-promise="{scale.percent_up(days - (promise?.days else 0))}cqh"
     >
       <span>{@reading.in_words()}</span>
     </div>

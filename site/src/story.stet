@@ -61,6 +61,7 @@ view Stage(scene: Scene) {
       scale={@shown.scale}
       lens={scene.lens()}
       featured={@featured}
+      has_margin={true}
     />
     <figcaption>
       if scene.lens() is some(lens) {

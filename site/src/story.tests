@@ -17,6 +17,11 @@ fn open_still(width: Int, height: Int) -> BrowserTab {
   tab
 }
 
+// The figure above the chart for the measure that the passage is about.
+fn measured(tab: BrowserTab) -> List<Text> {
+  read(tab, ".stage .readouts > :not(.resting) .figure")
+}
+
 test "the page opens on three waiting times for one office" {
   tab = play([])
   expect read(tab, ".stage .figure") == ["5 days", "86 days", "35 days"]
@@ -40,7 +45,8 @@ test "the passages quote the office's figures" {
 test "the chart follows the passage, and forgets June's final wait on the way back up" {
   set_time_limit(2m)
   tab = play([])
-  if each(false, true) { tab.resize(390, 800) }
+  is_phone = each(false, true)
+  if is_phone { tab.resize(390, 800) }
   for (scene, date, level, highlighted) in [
     (Scene.headline, "end of June", "48 days", 16),
     (Scene.left_out, "end of August", "5 days", 129),
@@ -50,7 +56,8 @@ test "the chart follows the passage, and forgets June's final wait on the way ba
   ] {
     scroll_to(tab, scene)
     expect read(tab, ".stage .today") == [date]
-    expect read(tab, ".stage .level") == [level]
+    expect measured(tab) == [level] and tab.count(css(".stage .level")) == 1
+    expect read(tab, ".stage .level span") == if is_phone { [] } else { [level] }
     expect tab.count(css(".stage .highlighted")) == highlighted
   }
 }
@@ -121,8 +128,6 @@ test "in any window, no passage's label hides anything" {
   for scene in Scene.all.filter(scene => scene.measure is not none) {
     bring_to_top(tab, scene)
     expect_labels_clear(tab, ".stage")
-    if width >= 640 {
-      expect read(tab, ".stage .level") == read(tab, ".stage .readouts > :not(.resting) .figure")
-    }
+    if width >= 640 { expect read(tab, ".stage .level") == measured(tab) }
   }
 }
