@@ -44,3 +44,22 @@ test "a month that hasn't been run has no tip" {
   tap_column(tab, :september, 0.5, 0.5)
   expect tips(tab).is_empty()
 }
+
+test "every tip on the page can be had by a finger, wholly inside the window" {
+  set_time_limit(2m)
+  (width, height) = each((320, 568), (844, 260), (1024, 768))
+  tab = open_with(:finger, width, "year=ooneooeenn")
+  tab.resize(width, height)
+
+  // Only the chart's dots have tips. Anything else that gets one has to be tapped here too.
+  expect tab.count(css("[data-tip]")) == tab.count(css("{plot} .dot"))
+  for month in Month.all {
+    tip = tab.attribute(css("{plot} .measure-headline [data-tip^={month.label}]"), "data-tip")
+      else panic("each month has a headline")
+    for (across, down) in [(0.15, 0.02), (0.85, 0.98)] {
+      tap_column(tab, month, across, down)
+      expect tips(tab) == [tip.replace("\n", " ")]
+      expect is_tip_inside(tab, width, height)
+    }
+  }
+}
