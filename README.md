@@ -59,7 +59,7 @@ No rule above relies on a check at run time.
 - **The drawing:** whom each measure highlights, the stripes, the charts' heights, the labels and the animation.
 - **The controls:** that each button does what it says, the keys, the focus, finding the bar under a pointer, keeping the year, the promise and the followed month in the address, and what a reload forgets.
 
-`model.tests` is a second office, which shares only the text of the arrivals with the real one, and has to stay that separate. `audit.tests` compares the books, bars, figures, highlighting, standings, shares and typical waits with it for generated plans and days. `page_audit.tests` reads the page itself back against it, in years that between them earn every verdict, frame by frame through a month, and while the desk's buttons are pressed at random. `app.tests` checks that no table or cell is cut off, at 26 widths with a finger and with a mouse. `pile_chart.tests` checks the lines' labels in four years and four windows. `share.tests` makes random choices, and opens the address and the copied link in another browser. `story.tests` goes through every passage, in windows from a desktop's down to one at 400% zoom. `desk.tests` presses each of the desk's buttons by keyboard until it's unavailable, and `inspector.tests` tries every chart's keys with each modifier. The page hasn't been tried with a screen reader.
+`model.tests` is a second office, which shares only the text of the arrivals with the real one, and has to stay that separate. `audit.tests` compares the books, bars, figures, highlighting, standings, shares and typical waits with it for generated plans and days. `page_audit.tests` reads the page itself back against it, in years that between them earn every verdict, frame by frame through a month, and while the desk's buttons are pressed at random. `app.tests` checks that no table or cell is cut off, at 26 widths with a finger and with a mouse. `pile_chart.tests` checks the lines' labels in four years and four windows. `trend_chart.tests` taps every month's column. `share.tests` makes random choices, and opens the address and the copied link in another browser. `story.tests` goes through every passage, in windows from a desktop's down to one at 400% zoom. `desk.tests` presses each of the desk's buttons by keyboard until it's unavailable, and `inspector.tests` tries every chart's keys with each modifier. The page hasn't been tried with a screen reader.
 
 The story's figures are computed, but its sentences were written for this year's arrivals, so reread `passages.stet` if you change `year.stet`.
 
@@ -95,6 +95,7 @@ A copied link opens with the year, the promise and the picked month that its sen
 
 - From 320 pixels up, with a finger or a mouse, both tables show every word and figure whole, and neither scrolls sideways. The books are cards on a phone, and have smaller text on a narrow tablet.
 - No line's label hides a bar, the scale's numbers or another label. Labels are in a margin beside the chart, where the measure's gives way to the promise's. In a window under 640 pixels wide, the promise's is in the key below the chart, and the measure's is left off, as its figure stands above.
+- On the year's chart, a mouse gets a month's tip from a dot. A finger or a pen gets it by a tap anywhere in a reported month's column, and it's wholly inside the window. It goes at the next tap elsewhere, when its month is undone, when the chart is scrolled out of sight, or when a mouse comes over the chart. A drag scrolls the essay, and picks no month.
 
 ## Where the brief was silent
 
@@ -114,8 +115,9 @@ A copied link opens with the year, the promise and the picked month that its sen
 
 It's all in site/src. The rules are in `office`, `measures`, `average`, `typical`, `verdict`, `report`, `promise` and `percentage`, and `year` has the arrivals. Any day's picture comes from running the office from January to that day, so it holds nothing of what happens later. `game` has the reader's state, and reports only the months that the bars have played. `playback` animates an office, and `app` lists the essay's parts in order.
 
-The page uses Stet's look, icons, tabs, tooltips, toasts and data table. It leaves these:
+The page uses Stet's look, icons, tabs, tooltips, floating panel, toasts and data table. It leaves these:
 - Tooltips, on the bars. A bar can be two pixels wide, so one control over each chart finds the bar for a pointer, a finger or the keys.
+- Tooltips, for a tap on the year's chart. They wait for a pointer to rest, and a press hides them, so a tapped month's tip is a floating panel.
 - Zoomable. The charts fit themselves to the pile, and a drag on one has to scroll the essay.
 - The data table's cards, for the table of kinds on a phone. They'd part the counts that are there to be compared, so `breakdown.css` keeps those in columns.
 - Shortcuts. There are only a few commands, and each is a button in plain view.

@@ -106,6 +106,7 @@ figure { margin: 0 }
 
 .tip { white-space: pre-line }
 .tip::first-line { font-weight: 700 }
+.tip.tapped { pointer-events: none }
 
 .chapter {
   display: grid;

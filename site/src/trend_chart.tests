@@ -1,5 +1,6 @@
 import test_tabs { BrowserTab, css, role }
-import ./helpers { open_with }
+import ./helpers { open_with, settle }
+import ./model { Model }
 
 with test_tabs
 
@@ -62,4 +63,48 @@ test "every tip on the page can be had by a finger, wholly inside the window" {
       expect is_tip_inside(tab, width, height)
     }
   }
+}
+
+test "a tip goes when its own month is undone, and doesn't come back when that's run again" {
+  set_time_limit(2m)
+  tab = open_with(:finger, 1024, "year=ooo")
+
+  // This is tall enough that reaching a button doesn't scroll the chart away, and keys aren't taps.
+  tab.resize(1024, 2400)
+  tab.focus("Undo")
+  tap_column(tab, :april, 0.5, 0.1)
+  expect tips(tab)[0].ends_with("Eventual wait: {Model("ooooo").eventual_wait(150, 3)}")
+  tab.press_in("Undo", "enter")
+  expect tips(tab)[0].ends_with("Eventual wait: {Model("oooo").eventual_wait(120, 3)}")
+  tab.press_in(each("Undo", "Start over"), "enter")
+  expect tips(tab).is_empty()
+  for _ in 0..2 { tab.press_in("Oldest first", "enter") }
+  expect tab.count(css("{plot} .measure-headline [data-tip^=April]")) == 1 and tips(tab).is_empty()
+}
+
+test "a drag on the chart scrolls the essay and picks no month, and a tip leaves with its chart" {
+  set_time_limit(2m)
+  tab = open_with(:finger, 390, "year=ooooeenneo")
+  tap_column(tab, :october, 0.5, 0.65)
+  (tip, before) = (tips(tab), tab.bounding_box(css(plot)).y)
+  tab.finger_down(css(plot), 50.0, 150.0)
+  tab.finger_move(css(plot), 50.0, 50.0)
+  tab.finger_up()
+  expect tab.bounding_box(css(plot)).y < before - 50.0
+  expect tips(tab) == tip and is_tip_inside(tab, 390, 800)
+
+  tab.scroll_by(css(".history h3"), 0.0, each(900.0, -900.0))
+  settle()
+  expect tips(tab).is_empty()
+}
+
+test "a mouse takes over from a finger, and its click leaves no tip behind" {
+  set_time_limit(2m)
+  tab = open_with(:mouse, 1280, "year=ooooeenneo")
+  tap_column(tab, :october, 0.5, 0.65)
+  settle()
+  tab.hover(css(".trend .measure-headline .dot[data-tip^=December]"))
+  expect tips(tab).map(tip => Text(tip.cut(' ').0)) == ["December"]
+  tab.click(css(plot))
+  expect tips(tab).is_empty()
 }
