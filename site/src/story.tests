@@ -131,3 +131,16 @@ test "in any window, no passage's label hides anything" {
     if width >= 640 { expect read(tab, ".stage .level") == measured(tab) }
   }
 }
+
+test "the story says that it's looking back to July, while its chart stays at August" {
+  set_time_limit(2m)
+  tab = open_still(1280, 800)
+  bring_to_top(tab, :left_out)
+  expect read(tab, "#scene-left_out > :has(+ .sheet .verdict)")
+    == ["Look back a month, to July, when the order changed."]
+  expect read(tab, "#scene-left_out .verdict .kicker") == ["July’s report"]
+  expect read(tab, "#scene-left_out .commentary")[0]
+    .starts_with("The headline fell from 48 to 8 days.")
+  expect read(tab, ".stage .today") == ["end of August"]
+  expect read(tab, ".stage .figure")[..2] == ["5 days", "86 days"]
+}
