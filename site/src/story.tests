@@ -144,3 +144,19 @@ test "the story says that it's looking back to July, while its chart stays at Au
   expect read(tab, ".stage .today") == ["end of August"]
   expect read(tab, ".stage .figure")[..2] == ["5 days", "86 days"]
 }
+
+test "a report from another month than its chart's has that month named just before it" {
+  tab = play([])
+  var reports = 0
+  for scene in Scene.all[1..] {
+    passage = "#scene-{scene.name}"
+    lead_ins = read(tab, "{passage} > :has(+ * .verdict)")
+    for place, title in read(tab, "{passage} .verdict .kicker") {
+      month = title.cut_text("’s").0
+      expect month == scene.end_of.label or lead_ins[place].contains(month)
+      reports += 1
+    }
+  }
+
+  expect reports == tab.count(css(".story .verdict")) > 0
+}
