@@ -88,6 +88,7 @@ view LeftOut() {
     "A case counts toward the headline only when it closes. Until then it can grow as old as it "
     "likes, and the figure will never know."
   </p>
+  <p>"Look back a month, to July, when the order changed."</p>
   <div class="sheet"><VerdictCard report={report_for(:july, story_plan)}/></div>
 }
 
