@@ -111,6 +111,12 @@ A copied link opens with the year, the promise and the picked month that its sen
 - A month's dots on the year's chart can cover each other, so the tip of each gives the month and all three of its figures, named and worded as in the books.
 - The page is served from the top of a site. For a folder, set `base` in `site.Config`.
 
+## Known limits
+
+- Choosing the month that "Follow applicants from" already shows doesn't count as picking it.
+- The dots on the year's chart can't be reached by keyboard. The books have the same figures.
+- At 400% zoom, the story's opening box covers about half of the bars.
+
 ## The code
 
 It's all in site/src. The rules are in `office`, `measures`, `average`, `typical`, `verdict`, `report`, `promise` and `percentage`, and `year` has the arrivals. Any day's picture comes from running the office from January to that day, so it holds nothing of what happens later. `game` has the reader's state, and reports only the months that the bars have played. `playback` animates an office, and `app` lists the essay's parts in order.
