@@ -1,12 +1,11 @@
-import test_tabs { css, open_tab }
-import ./helpers { Pointer, open_at, open_with, settle }
+import test_tabs { css }
+import ./helpers { Pointer, open_page, settle }
 
 with test_tabs
 
 test "a year of the widest figures fits a phone, a tablet and a phone on its side" {
   set_time_limit(2m)
-  tab = open_tab("/?year=nnnnnnnnnn")
-  tab.set_frame_rate(2)
+  tab = open_page("/?year=nnnnnnnnnn")
   tab.click("Open the office’s books")
   for (width, height) in [(320, 640), (390, 800), (820, 1180), (800, 380)] {
     tab.resize(width, height)
@@ -18,7 +17,7 @@ test "a year of the widest figures fits a phone, a tablet and a phone on its sid
 
 test "the promise's widest figures fit any window, and no table has to scroll sideways" {
   set_time_limit(2m)
-  tab = open_at("year=ooooooo&promise=90")
+  tab = open_page("/?year=ooooooo&promise=90")
   tab.click("Open the office’s books")
   tab.type("Follow applicants from", "September")
   tab.type("Month to compare", "8")
@@ -52,7 +51,7 @@ test "at any width, with a finger or a mouse, every table and each of its cells 
     ("year=nnnnnnnnnn&promise=90", "April"),
     ("year=ooooooo&promise=90", "September"),
   )
-  tab = open_with(each(Pointer.all), 320, query)
+  tab = open_page("/?{query}", window: (320, 800), pointer: each(Pointer.all), is_still: true)
   tab.click("Open the office’s books")
   tab.type("Follow applicants from", month)
   expect tab.count(css(".data-table table")) == tab.count(css("table")) == 2
@@ -67,7 +66,6 @@ test "at any width, with a finger or a mouse, every table and each of its cells 
 
 test "the page survives a reader who does things at random" {
   set_time_limit(2m)
-  tab = open_tab("/#office")
-  tab.set_frame_rate(2)
+  tab = open_page("/#office")
   tab.run_random_steps(40)
 }

@@ -1,5 +1,5 @@
 import test_tabs { BrowserTab, css }
-import ./helpers { open_at, open_with, read, settle }
+import ./helpers { open_page, read, settle }
 
 with test_tabs
 
@@ -9,7 +9,7 @@ fn rows(tab: BrowserTab) -> List<Text> { read(tab, ".breakdown tbody tr") }
 fn typical_waits(tab: BrowserTab) -> List<Text> { read(tab, ".breakdown tbody td:last-child") }
 
 test "a month's share is one figure while its late cases are still open" {
-  tab = open_at("year=nnnnnn")
+  tab = open_page("/?year=nnnnnn")
   expect read(tab, ".breakdown th") == [
     "Kind", "Applied", "In time", "Late", "Can’t tell yet", "Share", "Eventual wait",
     "Typical wait",
@@ -18,7 +18,7 @@ test "a month's share is one figure while its late cases are still open" {
 }
 
 test "the tangled cases pay for the easiest first, and only their wait is unfinished" {
-  tab = open_at("year=eeeeee")
+  tab = open_page("/?year=eeeeee")
   tab.type("Follow applicants from", "May")
   expect read(tab, ".breakdown .kicker") == ["May’s applicants, by kind of case"]
   expect rows(tab) == [
@@ -30,7 +30,7 @@ test "the tangled cases pay for the easiest first, and only their wait is unfini
 }
 
 test "a range becomes one figure a month later, and Undo brings it back" {
-  tab = open_at("year=nn")
+  tab = open_page("/?year=nn")
   ranges = rows(tab)
   expect ranges[2..] == [
     "Tangled 5 3 1 1 between 60% and 80% at least 14 days 5 days",
@@ -45,14 +45,14 @@ test "a range becomes one figure a month later, and Undo brings it back" {
 }
 
 test "with no orders given, the typical waits are February's" {
-  tab = open_at("")
+  tab = open_page("/")
   expect read(tab, ".breakdown .kicker") == ["February’s applicants, by kind of case"]
   expect typical_waits(tab) == ["4 days", "2 days", "5 days", "3 days"]
 }
 
 test "a few long waits raise the average and not the typical wait, which no promise changes" {
   set_time_limit(2m)
-  tab = open_at("year=eeeeoooooo")
+  tab = open_page("/?year=eeeeoooooo")
   expect typical_waits(tab) == ["2 days", "7 days", "94 days", "2 days"]
   expect rows(tab)[3].ends_with("% 18 days 2 days")
 
@@ -66,21 +66,21 @@ test "a few long waits raise the average and not the typical wait, which no prom
 
 test "of two in the middle who waited 2 and 50 days, the typical wait is the shorter" {
   set_time_limit(2m)
-  tab = open_at("year=nnoooooo")
+  tab = open_page("/?year=nnoooooo")
   expect typical_waits(tab) == ["48 days", "2 days", "5 days", "48 days"]
   tab.type("Follow applicants from", "March")
   expect typical_waits(tab) == ["48 days", "49 days", "5 days", "7 days"]
 }
 
 test "a month that isn't over has no typical wait yet" {
-  tab = open_at("year=ooo")
+  tab = open_page("/?year=ooo")
   tab.type("Follow applicants from", "June")
   expect typical_waits(tab) == List.filled(4, Text("too early to say"))
 }
 
 test "on a phone, the typical wait has its own line under the eventual wait" {
   set_time_limit(2m)
-  tab = open_at("year=nnnnnn")
+  tab = open_page("/?year=nnnnnn")
   tab.resize(390, 800)
   eventual = tab.bounding_boxes(css(".breakdown td:nth-child(7)"))
   for row, typical in tab.bounding_boxes(css(".breakdown td:nth-child(8)")) {
@@ -93,6 +93,11 @@ test "on a phone, the typical wait has its own line under the eventual wait" {
 // word has to fit a slightly narrower phone too.
 test "on the narrowest phone, Tangled is whole" {
   set_time_limit(2m)
-  tab = open_with(:finger, each(320, 312), "year=ooooeenneo&promise=14")
+  tab = open_page(
+    "/?year=ooooeenneo&promise=14",
+    window: (each(320, 312), 800),
+    pointer: :finger,
+    is_still: true,
+  )
   expect not tab.overflows_horizontally(css(".breakdown td", text: "Tangled"))
 }

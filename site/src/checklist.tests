@@ -1,10 +1,11 @@
 import test_tabs
-import ./helpers { play, read, settle }
+import ./helpers { open_page, read, run_months, settle }
 
 with test_tabs
 
 test "all four challenges can be met in one year, and undoing a month takes its tick back" {
-  tab = play([:newest, :newest, :newest, :newest, :newest, :oldest, :oldest])
+  tab = open_page("/")
+  run_months(tab, [:newest, :newest, :newest, :newest, :newest, :oldest, :oldest])
   expect read(tab, ".checklist b")
     == ["Done in April.", "Done in July.", "Done in August.", "Done in September."]
   tab.click("Undo")
@@ -13,5 +14,5 @@ test "all four challenges can be met in one year, and undoing a month takes its 
 }
 
 test "none is met before the reader has done anything" {
-  expect read(play([]), ".checklist li:not(.done)").size == 4
+  expect read(open_page("/"), ".checklist li:not(.done)").size == 4
 }

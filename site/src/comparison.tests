@@ -1,10 +1,11 @@
 import test_tabs { css, wait }
-import ./helpers { lurch, open_at, play, read, settle }
+import ./helpers { lurch, open_page, read, run_months, settle, slow_frame_rate }
 import ./measures { headline }
 import ./verdict
 
 test "the four offices show the same day, on one scale" with test_tabs {
-  tab = play(lurch)
+  tab = open_page("/")
+  run_months(tab, lurch)
   expect read(tab, ".rival .figure") == [
     "63 days", "30 days", "35 days",
     "5 days", "137 days", "at least 79 days",
@@ -18,7 +19,8 @@ test "the four offices show the same day, on one scale" with test_tabs {
 }
 
 test "the reader's office is left blank for a month that it hasn't reached" with test_tabs {
-  tab = play([:easiest])
+  tab = open_page("/")
+  run_months(tab, [:easiest])
   expect tab.has_text(css(".yours"), "You haven’t run August yet.")
   tab.type("Month to compare", "2")
   expect read(tab, ".rival .open-count")
@@ -27,19 +29,20 @@ test "the reader's office is left blank for a month that it hasn't reached" with
 
 test "the reader's office has no final wait for April while its bars are growing" with test_tabs {
   set_time_limit(2m)
-  tab = play([:oldest])
+  tab = open_page("/")
+  run_months(tab, [:oldest])
   tab.set_frame_rate(10)
   tab.click("Same to year’s end")
   wait(600ms)
   expect read(tab, ".desk .figure")[2].starts_with("at least")
   expect read(tab, ".yours .figure").is_empty()
-  tab.set_frame_rate(2)
+  tab.set_frame_rate(slow_frame_rate)
   settle()
   expect read(tab, ".yours .figure") == ["63 days", "30 days", "35 days"]
 }
 
 test "the four offices give both shares, for the month that's picked at the desk" with test_tabs {
-  tab = open_at("year=oooonn")
+  tab = open_page("/?year=oooonn")
   tab.type("Follow applicants from", "May")
   expect read(tab, ".yours .name")[2] == "May’s applicants"
   expect read(tab, ".yours dt") == ["Reported share", "May’s share"]
@@ -50,7 +53,7 @@ test "the four offices give both shares, for the month that's picked at the desk
 
 test "they follow April until a month is picked, though the desk hasn't got that far"
     with test_tabs {
-  tab = open_at("")
+  tab = open_page("/")
   expect tab.value("Follow applicants from") == "february"
   expect read(tab, ".rival .measure-eventual dt") == List.filled(3, Text("April’s share"))
 }

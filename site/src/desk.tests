@@ -1,10 +1,10 @@
-import test_tabs { css, open_blank_tab, open_tab, wait }
-import ./helpers { lurch, play, read, settle }
+import test_tabs { css, wait }
+import ./helpers { lurch, open_page, read, run_months, settle }
 
 with test_tabs
 
 test "the reader takes over a quiet office, with nothing to undo" {
-  tab = play([])
+  tab = open_page("/")
   expect tab.is_visible("Who goes first in March?")
   expect read(tab, ".desk .figure") == ["3 days", "no one to count", "3 days"]
   expect read(tab, ".desk .ledger") == ["27 received = 27 closed + 0 still open"]
@@ -12,7 +12,8 @@ test "the reader takes over a quiet office, with nothing to undo" {
 }
 
 test "each application has a bar as tall as its wait, and the open ones are marked" {
-  tab = play(lurch)
+  tab = open_page("/")
+  run_months(tab, lurch)
   expect read(tab, ".desk .ledger") == ["143 received = 113 closed + 30 still open"]
   expect tab.count(css(".desk .bar")) == 143
   expect tab.count(css(".desk .open .trail")) == 30
@@ -21,7 +22,8 @@ test "each application has a bar as tall as its wait, and the open ones are mark
 }
 
 test "each measure highlights whom it leaves out, or whom it counts" {
-  tab = play(lurch)
+  tab = open_page("/")
+  run_months(tab, lurch)
   expect read(tab, ".desk .figure") == ["5 days", "86 days", "35 days"]
   for (name, level, counted) in [
     ("headline", "5 days", 14), ("open_age", "86 days", 30), ("eventual", "35 days", 31),
@@ -37,7 +39,8 @@ test "each measure highlights whom it leaves out, or whom it counts" {
 }
 
 test "a month with open cases has only a floor, and one that's yet to come has nothing" {
-  tab = play(lurch)
+  tab = open_page("/")
+  run_months(tab, lurch)
   tab.type("Follow applicants from", "May")
   expect read(tab, ".desk .figure")[2] == "at least 85 days"
   expect read(tab, ".desk .level.floor") == ["at least 85 days"]
@@ -47,18 +50,20 @@ test "a month with open cases has only a floor, and one that's yet to come has n
 }
 
 test "a falling headline is called misleading only while the pile grows older" {
-  tab = play(lurch[..5])
+  tab = open_page("/")
+  run_months(tab, lurch[..5])
   expect read(tab, ".desk .stamp") == ["Misleading improvement"]
   expect read(tab, ".desk .commentary") == [
     "The headline fell from 48 to 8 days. The average age of the waiting cases rose from 30 to 56 days. The pile grew from 28 to 30 cases.",
   ]
 
-  fair = play(List.filled(10, Order.oldest))
+  fair = open_page("/")
+  run_months(fair, List.filled(10, Order.oldest))
   expect read(fair, ".desk .stamp") == ["Better on both counts"]
 }
 
 test "a change too small to show in whole days isn't counted, and the page says so" {
-  tab = open_tab("/?year=onn")  // May's headline goes from 3.2 to 2.8 days.
+  tab = open_page("/?year=onn")  // May's headline goes from 3.2 to 2.8 days.
   expect read(tab, ".desk .stamp") == ["Headline level, pile older"]
   expect tab.has_text(css("footer"), "A change too small to show in whole days isn’t counted.")
 }
@@ -71,13 +76,14 @@ test "a report ends with the pile's size, which doesn't change its stamp" {
     ("nee", "Worse on both counts", " days. The pile stayed at 16 cases."),
     ("", "Headline down", "The headline fell from 4 to 3 days. Nobody is waiting."),
   )
-  tab = open_tab("/?year={code}")
+  tab = open_page("/?year={code}")
   expect read(tab, ".desk .stamp") == [stamp]
   expect read(tab, ".desk .commentary")[0].ends_with(ending)
 }
 
 test "a month can be undone and run another way" {
-  tab = play([:newest])
+  tab = open_page("/")
+  run_months(tab, [:newest])
   expect read(tab, ".desk .ledger") == ["50 received = 38 closed + 12 still open"]
   tab.click("Undo")
   settle()
@@ -88,7 +94,8 @@ test "a month can be undone and run another way" {
 }
 
 test "the year ends in December with cases still open, and can be started over" {
-  tab = play([:easiest])
+  tab = open_page("/")
+  run_months(tab, [:easiest])
   tab.click("Same to year’s end")
   settle()
   expect tab.is_visible("Your year is over") and tab.is_disabled("Oldest first")
@@ -99,8 +106,7 @@ test "the year ends in December with cases still open, and can be started over" 
 
 test "Undo straight after starting over brings back the year, and then drops a month at a time" {
   set_time_limit(2m)
-  tab = open_tab("/?year=ooneoo")
-  tab.set_frame_rate(2)
+  tab = open_page("/?year=ooneoo")
   tab.click("Open the office’s books")
   parts = ".desk .verdict, .checklist, .history tbody, .yours, #portal"
   before = read(tab, parts)
@@ -124,8 +130,7 @@ test "Undo straight after starting over brings back the year, and then drops a m
 }
 
 test "running a month or reloading forgets the erased year" {
-  tab = open_tab("/?year=ooneoo")
-  tab.set_frame_rate(2)
+  tab = open_page("/?year=ooneoo")
   tab.click("Start over")
   if each(false, true) {
     tab.reload()
@@ -139,7 +144,8 @@ test "running a month or reloading forgets the erased year" {
 }
 
 test "a waiting application's bar grows day by day, and the report waits for the month's end" {
-  tab = play(lurch[..5])
+  tab = open_page("/")
+  run_months(tab, lurch[..5])
   tab.set_frame_rate(20)
   tab.click("Newest first")
   wait(600ms)
@@ -152,7 +158,7 @@ test "a waiting application's bar grows day by day, and the report waits for the
 
 test "the ledger matches the bars on every frame, even when a month is interrupted" {
   set_time_limit(2m)
-  tab = play([])
+  tab = open_page("/")
   tab.set_frame_rate(10)
   always(
     () => {
@@ -175,7 +181,7 @@ test "the ledger matches the bars on every frame, even when a month is interrupt
 }
 
 test "with reduced motion, a month is over at once" {
-  tab = play([])
+  tab = open_page("/")
   tab.set_reduced_motion(true)
   tab.click("Newest first")
   expect read(tab, ".desk .today") == ["end of March"]
@@ -188,7 +194,7 @@ test "the focus stays at the desk when a button makes itself unavailable" {
     ("ooooeennn", "Start over", ""),
     ("o", "Undo", ""),
   )
-  tab = open_tab("/?year={code}")
+  tab = open_page("/?year={code}")
   tab.focus(label)
   for _ in 0..2 {
     tab.press("enter")
@@ -199,10 +205,7 @@ test "the focus stays at the desk when a button makes itself unavailable" {
 
 test "any control that's pressed until it's unavailable keeps the focus in sight and the page still" {
   set_time_limit(2m)
-  tab = open_blank_tab()
-  if each(false, true) { tab.resize(390, 800) }
-  tab.set_reduced_motion(true)
-  tab.visit("/")
+  tab = open_page("/", window: (each(1280, 390), 800), is_still: true)
   for words in read(tab, ".controls button") {
     button = css(".controls button", text: words)
     tab.visit("/?year=ooneoo#office")

@@ -1,12 +1,7 @@
-import test_tabs { BrowserTab, css, open_tab }
+import test_tabs { BrowserTab, css }
+import ./helpers { open_page }
 
 with test_tabs
-
-fn open_office() -> BrowserTab {
-  tab = open_tab("/?year=oooonn#office")
-  tab.set_frame_rate(2)
-  tab
-}
 
 // Reads a height off a chart as a person would, by its gridlines for 0 and 60 days.
 fn days_at(tab: BrowserTab, chart: Str, y: F64) -> F64 {
@@ -17,14 +12,14 @@ fn days_at(tab: BrowserTab, chart: Str, y: F64) -> F64 {
 }
 
 test "a bar and a measure's line stand at their heights on the grid" {
-  tab = open_office()
+  tab = open_page("/?year=oooonn#office")
   tab.click(css(".desk .readout.measure-open_age"))
   expect days_at(tab, ".desk", tab.bounding_box(css(".desk .column:nth-child(89) .bar")).y) == 111.0
   expect days_at(tab, ".desk", tab.bounding_box(css(".desk .level")).y + 1.0) == 86.0
 }
 
 test "the promise's line stands at its height, even above the tallest bar" {
-  tab = if each(false, true) { open_office() } else { open_tab("/#office") }
+  tab = open_page(each("/#office", "/?year=oooonn#office"))
   for days in [90, 60] {
     tab.click("{days} days")
     line = tab.bounding_box(css(".desk .deadline"))
@@ -35,7 +30,7 @@ test "the promise's line stands at its height, even above the tallest bar" {
 }
 
 test "April's label lies under April's bars" {
-  tab = open_office()
+  tab = open_page("/?year=oooonn#office")
   label = tab.bounding_box(css(".desk .month", text: "Apr"))
   bars = tab.bounding_boxes(css(".desk .bar"))
   expect bars.count(bar => bar.x < label.x) == 50
@@ -43,7 +38,7 @@ test "April's label lies under April's bars" {
 }
 
 test "the year's dots and arrows stand at their figures, over their months" {
-  tab = open_office()
+  tab = open_page("/?year=oooonn#office")
   dots = tab.bounding_boxes(css(".trend .line.measure-open_age .dot"))
   expect dots.map(dot => days_at(tab, ".trend", dot.y + dot.height / 2.0))
     == [7.0, 13.0, 24.0, 30.0, 56.0, 86.0]

@@ -1,4 +1,4 @@
-import test_tabs { BrowserTab, css, open_blank_tab, open_tab, wait }
+import test_tabs { BrowserTab, css, open_blank_tab, wait }
 import ./office { Order }
 
 // The figures that the page tests spell out didn't come from the page's code. To work out new ones,
@@ -7,33 +7,33 @@ import ./office { Order }
 // Four months of first come, first served, and then two of the newest first.
 pub const lurch: List<Order> = [:oldest, :oldest, :oldest, :oldest, :newest, :newest]
 
-// Opens the page, and runs a month under each order, starting with March.
-pub fn play(orders: [Order]) -> BrowserTab {
-  tab = open_tab("/")
-  tab.set_frame_rate(2)
-  for order in orders { tab.click(order.label) }
-  settle()
-  tab
-}
-
-// Opens the page with this query string.
-pub fn open_at(query: Str) -> BrowserTab {
-  tab = open_tab("/?{query}")
-  tab.set_frame_rate(2)
-  tab
-}
+// A test has to run every frame that it waits through, and each frame runs the office afresh. Two a
+// second keeps that quick, and still draws a frame partway through a month or a rewind.
+pub const slow_frame_rate = 2
 
 pub type Pointer = mouse | finger
 
-// Opens the page on a device of this width, without its animations. A touch screen gets larger
-// text.
-pub fn open_with(pointer: Pointer, width: Int, query: Str) -> BrowserTab {
-  tab = open_blank_tab()
+// Every page test starts here. A finger's touch screen gets larger text. A still page has no
+// animations, so there's nothing to wait for.
+pub fn open_page(
+  address: Str,
+  window: (Int, Int) = (1280, 800),
+  pointer: Pointer = :mouse,
+  is_still: Bool = false,
+  browser: Str = "tab",
+) -> BrowserTab {
+  tab = open_blank_tab(browser: browser)
+  tab.resize(window.0, window.1)
   if pointer == :finger { tab.add_touch_screen() }
-  tab.resize(width, 800)
-  tab.set_reduced_motion(true)
-  tab.visit("/?{query}")
+  if is_still { tab.set_reduced_motion(true) } else { tab.set_frame_rate(slow_frame_rate) }
+  tab.visit(address)
   tab
+}
+
+// Presses each order's button in turn, and waits for the bars to catch up.
+pub fn run_months(tab: BrowserTab, orders: [Order]) {
+  for order in orders { tab.click(order.label) }
+  settle()
 }
 
 // Waits for the longest animation.

@@ -1,10 +1,11 @@
-import test_tabs { BrowserTab, css, open_tab, role }
-import ./helpers { lurch, open_at, open_with, play, read, settle }
+import test_tabs { BrowserTab, css, role }
+import ./helpers { lurch, open_page, read, run_months, settle }
 
 with test_tabs
 
 test "each line follows its own measure, and the eventual wait's stops where it isn't known" {
-  tab = play(lurch)
+  tab = open_page("/")
+  run_months(tab, lurch)
   expect tab.attribute(css(".trend .measure-headline path"), "d")
     == "M 0 -4 L 1 -3 L 2 -7 L 3 -18 L 4 -34 L 5 -48 L 6 -8 L 7 -5"
   expect tab.attribute(css(".trend .measure-open_age path"), "d")
@@ -16,7 +17,8 @@ test "each line follows its own measure, and the eventual wait's stops where it 
 }
 
 test "nothing in a first come, first served year is called misleading" {
-  tab = play(List.filled(9, office.Order.oldest))
+  tab = open_page("/")
+  run_months(tab, List.filled(9, office.Order.oldest))
   tab.click("Open the office’s books")
   expect not tab.has_text(css("#office"), "Misleading")
   tab.click("Newest first")
@@ -26,7 +28,8 @@ test "nothing in a first come, first served year is called misleading" {
 }
 
 test "the books balance, and a floor becomes a final wait when the last case closes" {
-  tab = play(lurch)
+  tab = open_page("/")
+  run_months(tab, lurch)
   tab.click("Open the office’s books")
   expect read(tab, ".history tbody tr") == [
     "January Oldest first 13 13 0 4 days no one to count 4 days Nothing to compare yet 100% 100%",
@@ -46,8 +49,7 @@ test "the books balance, and a floor becomes a final wait when the last case clo
 }
 
 test "a dot that covers another gives both of their figures, by name" {
-  tab = open_tab("/?year=ooneoo")
-  tab.set_frame_rate(2)
+  tab = open_page("/?year=ooneoo")
   tab.hover(css(".trend .plot"))  // Scrolling hides a tip, so that's done first.
   settle()
   for (month, figures) in [
@@ -60,24 +62,20 @@ test "a dot that covers another gives both of their figures, by name" {
   }
 }
 
-fn open_books(query: Str) -> BrowserTab {
-  tab = open_at(query)
-  tab.click("Open the office’s books")
-  tab
-}
-
 fn reported_shares(tab: BrowserTab) -> List<Text> { read(tab, ".history td:nth-child(10)") }
 fn own_shares(tab: BrowserTab) -> List<Text> { read(tab, ".history td:nth-child(11)") }
 
 test "the books give a reported share as it was, and a month's own as it's known today" {
-  tab = open_books("year=oooooo&promise=60")
+  tab = open_page("/?year=oooooo&promise=60")
+  tab.click("Open the office’s books")
   expect read(tab, ".history th")[9..] == ["Reported share", "Month’s share"]
   expect reported_shares(tab)[6..] == ["66%", "7%"]
   expect own_shares(tab)[4] == "75%"
 }
 
 test "a range in the books becomes one figure, and Undo brings it back" {
-  tab = open_books("year=nn")
+  tab = open_page("/?year=nn")
+  tab.click("Open the office’s books")
   tab.click("Newest first")
   settle()
   expect own_shares(tab)[3] == "41%"
@@ -87,15 +85,24 @@ test "a range in the books becomes one figure, and Undo brings it back" {
 }
 
 test "a promise that's always reported as kept changes no stamp, and the year can end on a range" {
-  tab = open_books("year=oooooooooo&promise=90")
+  tab = open_page("/?year=oooooooooo&promise=90")
+  tab.click("Open the office’s books")
   expect reported_shares(tab) == List.filled(12, Text("100%"))
   expect own_shares(tab)[10..] == ["between 38% and 100%", "between 0% and 100%"]
-  expect read(tab, ".stamp") == read(open_books("year=oooooooooo"), ".stamp")
+
+  usual = open_page("/?year=oooooooooo")
+  usual.click("Open the office’s books")
+  expect read(tab, ".stamp") == read(usual, ".stamp")
 }
 
 test "on a tablet, the books' last column is whole" {
   set_time_limit(2m)
-  tab = open_with(:finger, each(810, 820), "year=ooooeenneo&promise=14")
+  tab = open_page(
+    "/?year=ooooeenneo&promise=14",
+    window: (each(810, 820), 800),
+    pointer: :finger,
+    is_still: true,
+  )
   tab.click("Open the office’s books")
   expect (own_shares(tab)[2], own_shares(tab)[11]) == ("78%", "between 0% and 39%")
   expect not tab.overflows_horizontally(css(".history :is(.data-table, td)"))

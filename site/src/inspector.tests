@@ -1,10 +1,11 @@
-import test_tabs { becomes_true, css, open_tab }
-import ./helpers { lurch, open_at, play, read, settle }
+import test_tabs { becomes_true, css }
+import ./helpers { lurch, open_page, read, run_months, settle }
 
 with test_tabs
 
 test "pointing at an open bar gives its wait so far, until the pointer leaves" {
-  tab = play(lurch)
+  tab = open_page("/")
+  run_months(tab, lurch)
   width = tab.bounding_box(css(".desk .inspector")).width
   tab.point_at(css(".desk .inspector"), width * 88.5 / 143.0, 50.0)
   expect read(tab, ".desk .callout > *") == [
@@ -18,7 +19,7 @@ test "pointing at an open bar gives its wait so far, until the pointer leaves" {
 }
 
 test "the keys walk through the applicants, and stop at the ends" {
-  tab = play([])
+  tab = open_page("/")
   tab.press_in(css(".desk .inspector"), "right")
   tab.press("left")
   expect read(tab, ".desk .callout b") == ["Amara Okafor", "Answered in 5 days."]
@@ -30,7 +31,8 @@ test "the keys walk through the applicants, and stop at the ends" {
 }
 
 test "a tapped applicant stays, and goes if their month is undone" {
-  tab = play(lurch)
+  tab = open_page("/")
+  run_months(tab, lurch)
   tab.tap(css(".desk .inspector"))
   expect tab.count(css(".desk .callout")) == 1
   tab.tap("Start over")
@@ -63,7 +65,7 @@ test "a picked bar says how it stands, on each side of the promised day" {
       "Late, on a promise of 60",
     ),
   )
-  tab = open_at(query)
+  tab = open_page("/?{query}")
   chart = css(".desk .inspector")
   (left, bar) = (tab.bounding_box(chart).x, tab.bounding_boxes(css(".desk .bar"))[number])
   tab.point_at(chart, bar.x - left + bar.width / 2.0, 50.0)
@@ -73,12 +75,13 @@ test "a picked bar says how it stands, on each side of the promised day" {
 }
 
 test "the page opens on whoever has waited longest" {
-  expect read(play([]), ".stage .callout b") == ["Dora Whitlock", "Still waiting after 111 days."]
+  tab = open_page("/")
+  settle()
+  expect read(tab, ".stage .callout b") == ["Dora Whitlock", "Still waiting after 111 days."]
 }
 
 test "Alt+Left and Ctrl+End go to the browser, and leave the same applicant picked" {
-  tab = open_tab("/?year=ooooeenn")
-  tab.set_frame_rate(2)
+  tab = open_page("/?year=ooooeenn")
   tab.focus(css(".desk .inspector"))
   for key in ["home", "right", "right"] { tab.press(key) }
   expect read(tab, ".desk .callout b")[0] == "Chen Haddad"
@@ -94,8 +97,7 @@ test "Alt+Left and Ctrl+End go to the browser, and leave the same applicant pick
 
 test "no chart answers a key that's pressed with Alt, Ctrl or Meta" {
   set_time_limit(2m)
-  tab = open_tab("/?year=ooooeenn")
-  tab.set_frame_rate(2)
+  tab = open_page("/?year=ooooeenn")
   settle()
   charts = List.filled_by(4, place => ".rival:nth-child({place + 1})") + [".stage", ".desk"]
   expect tab.count(css(".pile")) == charts.size
@@ -113,8 +115,7 @@ test "no chart answers a key that's pressed with Alt, Ctrl or Meta" {
 }
 
 test "Up and Down on a chart scroll the essay" {
-  tab = open_tab("/#office")
-  tab.set_frame_rate(2)
+  tab = open_page("/#office")
   chart = css(".desk .inspector")
   tab.press_in(chart, "home")
   (key, direction) = each(("up", 1.0), ("down", -1.0))

@@ -1,7 +1,7 @@
 // Reads the page back against the model, in years that the other page tests don't play.
 import random
-import test_tabs { BrowserTab, css, open_tab, wait }
-import ./helpers { read }
+import test_tabs { BrowserTab, css, wait }
+import ./helpers { open_page, read }
 import ./model { Case, Model, how_many, spell }
 
 with test_tabs
@@ -22,12 +22,8 @@ table order_name(letter: u8) -> Str {
   else => "Easiest first"
 }
 
-// Returns the page, the model of the same year, and the day that it has reached.
-fn open_year(code: Str) -> (BrowserTab, Model, Int) {
-  tab = open_tab("/?year={code}")
-  tab.set_frame_rate(2)
-  (tab, Model("oo{code}"), 60 + 30 * code.size)
-}
+// Returns the model of a link's year, and the day that it has reached.
+fn model_of(code: Str) -> (Model, Int) { (Model("oo{code}"), 60 + 30 * code.size) }
 
 fn ledger(model: Model, day: Int) -> Text {
   "{model.received(day).size} received = {model.closed(day).size} closed + "
@@ -47,7 +43,8 @@ test "the books and the year's chart agree with the model" {
   set_time_limit(2m)
   year = each(0..years.size)
   (code, promise) = (years[year], promises[year % promises.size])
-  (tab, model, today) = open_year(code)
+  tab = open_page("/?year={code}")
+  (model, today) = model_of(code)
   tab.click("{promise} days")
   tab.click("Open the office’s books")
 
@@ -86,7 +83,9 @@ test "the books and the year's chart agree with the model" {
 
 test "every bar is drawn at its own place and height, and marked if it's open" {
   set_time_limit(2m)
-  (tab, model, today) = open_year(each(years))
+  code = each(years)
+  tab = open_page("/?year={code}")
+  (model, today) = model_of(code)
   expect tab.count(css(".desk .bar")) == model.received(today).size
   for case in model.received(today) {
     state = if case.is_open(today) { ".open" } else { ":not(.open)" }
@@ -97,7 +96,8 @@ test "every bar is drawn at its own place and height, and marked if it's open" {
 
 test "just the late bars are striped, from foot to top" {
   set_time_limit(2m)
-  (tab, model, today) = open_year("oeonnoe")
+  tab = open_page("/?year=oeonnoe")
+  (model, today) = model_of("oeonnoe")
   late = model.received(today).filter(case => case.standing(today, 30) == "Late")
   expect tab.count(css(".desk .stripes")) == late.size
   for case in late {
@@ -113,7 +113,9 @@ fn outcome(case: Case, day: Int) -> Text {
 
 test "pointing at where a bar is drawn tells of that bar" {
   set_time_limit(2m)
-  (tab, model, today) = open_year(each("oeonnoe", "eee"))
+  code = each("oeonnoe", "eee")
+  tab = open_page("/?year={code}")
+  (model, today) = model_of(code)
   chart = css(".desk .inspector")
   (left, bars) = (tab.bounding_box(chart).x, tab.bounding_boxes(css(".desk .bar")))
   cases = model.received(today)
@@ -146,7 +148,8 @@ fn audit_promise(tab: BrowserTab, model: Model, day: Int, month: Int, promise: I
 test "the promise's figures and table agree with the model, whichever month is followed" {
   set_time_limit(2m)
   index = each(0..years.size)
-  (tab, model, today) = open_year(years[index])
+  tab = open_page("/?year={years[index]}")
+  (model, today) = model_of(years[index])
   for month, name in month_names {
     promise = promises[(index + month) % promises.size]
     tab.type("Follow applicants from", name)
@@ -157,7 +160,9 @@ test "the promise's figures and table agree with the model, whichever month is f
 
 test "the dashboard agrees with the model, whichever month is followed" {
   set_time_limit(2m)
-  (tab, model, today) = open_year(each(years))
+  code = each(years)
+  tab = open_page("/?year={code}")
+  (model, today) = model_of(code)
   expect read(tab, ".desk .ledger") == [ledger(model, today)]
   for month, name in month_names {
     tab.type("Follow applicants from", name)
@@ -167,7 +172,8 @@ test "the dashboard agrees with the model, whichever month is followed" {
 
 test "the four offices agree with the model, wherever the slider is" {
   set_time_limit(2m)
-  (tab, yours, _) = open_year("enoenoenoe")
+  tab = open_page("/?year=enoenoenoe")
+  (yours, _) = model_of("enoenoenoe")
   models = ["o", "n", "e"].map(letter => Model("oo{letter.repeat(10)}")) + [yours]
   for month in 2..12 {
     end = 30 * month + 30
@@ -203,7 +209,8 @@ fn share_sentence(model: Model, day: Int, month: Int, promise: Int) -> Text {
 test "the notices agree with the model, and call a month finished only if it is" {
   set_time_limit(2m)
   year = each(0..years.size)
-  (tab, model, today) = open_year(years[year])
+  tab = open_page("/?year={years[year]}")
+  (model, today) = model_of(years[year])
   promise = promises[(year + 2) % promises.size]
   tab.click("{promise} days")
   longest = model.open(today)[0]
@@ -238,9 +245,10 @@ test "the notices agree with the model, and call a month finished only if it is"
 
 test "each frame of a month shows the figures of the day that its bars have reached" {
   set_time_limit(2m)
-  (tab, _, start) = open_year("nen")
-  model = Model("oonenn")
-  buried = model.open(start + 30)[0]
+  tab = open_page("/?year=nen")
+  (model, end) = model_of("nenn")
+  start = end - 30
+  buried = model.open(end)[0]
   tab.set_frame_rate(10)
   tab.click("Newest first")
 
@@ -255,12 +263,12 @@ test "each frame of a month shows the figures of the day that its bars have reac
     wait(100ms)
   }
 
-  expect days.has(start) and days.has(start + 30) and days.size > 10
+  expect days.has(start) and days.has(end) and days.size > 10
 }
 
 test "the books and the notices don't give a final wait while its bars are still growing" {
   set_time_limit(2m)
-  (tab, _, _) = open_year("oooonn")
+  tab = open_page("/?year=oooonn")
   tab.click("Open the office’s books")
   tab.set_frame_rate(10)
   tab.click("Oldest first")
@@ -322,7 +330,7 @@ test "whatever is pressed, each part that tells of the reader's office keeps pac
   var code = "ne", erased = "", rng = random.new(each(1, 2, 3, 4))
   var presses = Button.all[..] + Button.all
   rng.shuffle(edit presses)
-  (tab, _, _) = open_year(code)
+  tab = open_page("/?year={code}")
   tab.click("Open the office’s books")
   tab.type("Month to compare", "4")
   for button in presses {

@@ -1,11 +1,10 @@
-import test_tabs { css, open_tab }
-import ./helpers { Pointer, expect_labels_clear, open_at, open_with, read, settle }
+import test_tabs { css }
+import ./helpers { Pointer, expect_labels_clear, open_page, read, settle }
 
 with test_tabs
 
 test "the desk highlights with a strip under each bar, and only the story has a wash" {
-  tab = open_tab("/?year=nnnnnn#office")
-  tab.set_frame_rate(2)
+  tab = open_page("/?year=nnnnnn#office")
   expect tab.count(css(".desk .highlighted .strip")) == 129
   expect tab.count(css(".desk .column:not(.highlighted) .strip")) == 14
 
@@ -22,8 +21,7 @@ test "the desk highlights with a strip under each bar, and only the story has a 
 }
 
 test "only the desk's chart shows the promise" {
-  tab = open_tab("/?year=nnnnnn&promise=14")
-  tab.set_frame_rate(2)
+  tab = open_page("/?year=nnnnnn&promise=14")
   settle()
   expect tab.count(css(".stage .callout")) == 1 and tab.count(css(".standing")) == 0
   for part in [".deadline", ".stripes", ".late-key", ".line-key"] {
@@ -33,7 +31,7 @@ test "only the desk's chart shows the promise" {
 
 test "the promise's label is in view and clear of the bars, in a wide window or on a phone" {
   set_time_limit(2m)
-  tab = open_at("year=ooooeenneo&promise=14")
+  tab = open_page("/?year=ooooeenneo&promise=14")
   (beside, in_key) = (".desk .deadline span", ".desk .line-key")
   for (width, shown) in [(1280, beside), (640, beside), (390, in_key), (320, in_key)] {
     tab.resize(width, 800)
@@ -57,12 +55,12 @@ test "the promise's label is in view and clear of the bars, in a wide window or 
 test "the measure's line is drawn, and its label covers no bar" {
   set_time_limit(2m)
   (address, chart, words) = each(
-    ("year=nnnnnnnnnn&follow=march", ".desk", "at least 137 days"),
-    ("year=nnnnnn", ".desk", "5 days"),
-    ("#scene-left_out", ".stage", "5 days"),
+    ("/?year=nnnnnnnnnn&follow=march", ".desk", "at least 137 days"),
+    ("/?year=nnnnnn", ".desk", "5 days"),
+    ("/#scene-left_out", ".stage", "5 days"),
   )
   width = each(390, 1280)
-  tab = open_with(:mouse, width, address)
+  tab = open_page(address, window: (width, 800), is_still: true)
   if address.contains("follow") { tab.click(css(".desk .readout.measure-eventual")) }
   expect tab.bounding_box(css("{chart} .level")).width
     == tab.bounding_box(css("{chart} .plot")).width
@@ -85,7 +83,7 @@ test "wherever the two lines are, neither's label hides anything" {
     ("year=nnnnnnnnnn&follow=march", Pointer.mouse),
     ("year=nn&follow=april", Pointer.finger),
   )
-  tab = open_with(pointer, 1280, query)
+  tab = open_page("/?{query}", pointer: pointer, is_still: true)
   for (width, promises) in [(1280, [14, 30]), (960, [60, 90]), (640, [14, 90]), (320, [30, 60])] {
     tab.resize(width, 700)
     for days in promises {

@@ -1,10 +1,10 @@
 import test_tabs
-import ./helpers { open_at, play, read }
+import ./helpers { open_page, read, run_months }
 
 with test_tabs
 
 test "until the reader has run a month, the notices are about the story's office" {
-  tab = play([])
+  tab = open_page("/")
   expect read(tab, "#portal .aside")
     == ["Both notices are true of the office in the story (end of August)."]
   expect read(tab, ".boast") == ["5 days"]
@@ -16,9 +16,8 @@ test "until the reader has run a month, the notices are about the story's office
 }
 
 test "the reader's notice doesn't skip a buried month for a later one that's finished" {
-  tab = play([
-    :newest, :newest, :newest, :newest, :newest, :newest, :newest, :newest, :newest, :newest,
-  ])
+  tab = open_page("/")
+  run_months(tab, List.filled(10, :newest))
   expect read(tab, "#portal .aside") == ["Both notices are true of your office (end of December)."]
   expect read(tab, ".boast") == ["47 days"]
   expect read(tab, ".notice dd")[1..] == [
@@ -28,7 +27,7 @@ test "the reader's notice doesn't skip a buried month for a later one that's fin
 }
 
 test "an office can report 100% while everyone in its pile is late" {
-  tab = open_at("year=nnnnnn")
+  tab = open_page("/?year=nnnnnn")
   expect read(tab, ".notice .kept") == ["100% answered within 30 days"]
   [closed, open, months] = read(tab, ".notice dd") else panic("three measures")
   expect closed.ends_with(", and 100% were answered within 30 days.")
@@ -38,7 +37,7 @@ test "an office can report 100% while everyone in its pile is late" {
 }
 
 test "the notice gives a month's typical wait beside its average" {
-  tab = open_at("year=eeeeoo")
+  tab = open_page("/?year=eeeeoo")
   expect read(tab, ".notice dd")[2].starts_with(
     "Everyone who applied in June has an answer, after 18 days on average. "
       + "The typical wait was 3 days. "
@@ -46,7 +45,7 @@ test "the notice gives a month's typical wait beside its average" {
 }
 
 test "the small print says what the typical wait is" {
-  points = read(open_at(""), "footer p")
+  points = read(open_page("/"), "footer p")
   [point] = points.filter(words => words.contains("typical wait")) else panic("one point")
   expect point.contains("the shorter of the two in the middle") and point.contains("“at least”")
 }

@@ -1,23 +1,25 @@
 import random
-import test_tabs { BrowserTab, css, open_tab }
+import test_tabs { BrowserTab, css }
 import ./calendar { Month }
-import ./helpers { lurch, open_at, open_with, play, read, settle }
+import ./helpers { lurch, open_page, read, run_months, settle }
 
 with test_tabs
 
 test "a copied link opens a friend's page at the same office" {
-  tab = play(lurch)
+  tab = open_page("/")
+  run_months(tab, lurch)
   tab.click("Copy a link to this year")
   expect tab.is_visible("Link copied.")
   expect tab.copied()?.ends_with("/?year=oooonn#office") == true
 
-  friend = open_tab("/?year=oooonn#office", browser: "friend")
+  friend = open_page("/?year=oooonn#office", browser: "friend")
   expect read(friend, ".desk .figure") == ["5 days", "86 days", "35 days"]
   expect friend.bounding_box(css("#office")).y.abs() < 100.0
 }
 
 test "the year outlasts a reload, and so does starting over" {
-  tab = play([:newest, :easiest])
+  tab = open_page("/")
+  run_months(tab, [:newest, :easiest])
   tab.reload()
   expect tab.is_visible("Who goes first in May?")
   tab.click("Start over")
@@ -26,7 +28,7 @@ test "the year outlasts a reload, and so does starting over" {
 }
 
 test "running a month doesn't move the page, and going back to the story doesn't undo it" {
-  tab = play([])
+  tab = open_page("/")
   tab.click("run the office yourself")
   before = tab.bounding_box("Newest first")
   tab.click("Newest first")
@@ -38,8 +40,7 @@ test "running a month doesn't move the page, and going back to the story doesn't
 }
 
 test "running a month leaves the rest of the address alone, so it still opens at the office" {
-  tab = open_tab("/?lang=cy&year=ne#office")
-  tab.set_frame_rate(2)
+  tab = open_page("/?lang=cy&year=ne#office")
   tab.scroll_by(css(".desk"), 0.0, 120.0)
   before = tab.bounding_box("Oldest first")
   tab.click("Oldest first")
@@ -47,12 +48,12 @@ test "running a month leaves the rest of the address alone, so it still opens at
   expect tab.address() == "/?year=neo&lang=cy#office"
   expect tab.bounding_box("Oldest first") == before and tab.is_focused("Oldest first")
 
-  friend = open_tab(tab.address(), browser: "friend")
+  friend = open_page(tab.address(), browser: "friend")
   expect friend.bounding_box(css("#office")).y.abs() < 100.0
 }
 
 test "the promise outlasts starting over, Undo and a reload, and goes in the copied link" {
-  tab = open_at("year=ooo")
+  tab = open_page("/?year=ooo")
   tab.click("14 days")
   tab.click("Start over")
   expect tab.is_checked("14 days") and tab.address() == "/?year=&promise=14"
@@ -65,13 +66,13 @@ test "the promise outlasts starting over, Undo and a reload, and goes in the cop
 }
 
 test "a promise that isn't one of the four means 30 days" {
-  tab = open_at("year=ooo&promise={each("45", "soon", "", "30")}")
+  tab = open_page("/?year=ooo&promise={each("45", "soon", "", "30")}")
   expect tab.is_checked("30 days") and read(tab, ".promise .amount")[0] == "33%"
   expect tab.address() == "/?year=ooo"
 }
 
 test "going back to 30 days takes just the promise out of the address" {
-  tab = open_at("promise=90&lang=cy&year=ne#office")
+  tab = open_page("/?promise=90&lang=cy&year=ne#office")
   tab.click("60 days")
   expect tab.address() == "/?year=ne&promise=60&lang=cy#office"
   tab.click("30 days")
@@ -79,14 +80,14 @@ test "going back to 30 days takes just the promise out of the address" {
 }
 
 test "an address with odd parts still keeps the promise" {
-  tab = open_at("year=ne&promise=60&{each(`from=a\b`, "next=/a?b", "q=%26promise%3D30")}")
+  tab = open_page("/?year=ne&promise=60&{each(`from=a\b`, "next=/a?b", "q=%26promise%3D30")}")
   tab.click("30 days")
   tab.reload()
   expect tab.is_checked("30 days") and tab.is_visible("Who goes first in May?")
 }
 
 test "Back doesn't undo a promise, and a promise doesn't forget the erased year" {
-  tab = open_at("year=ne")
+  tab = open_page("/?year=ne")
   tab.click("run the office yourself")
   tab.click("Start over")
   tab.click("90 days")
@@ -104,14 +105,14 @@ fn copy_address(tab: BrowserTab) -> Text {
 
 test "the followed month outlasts a reload, and goes in the copied link" {
   set_time_limit(2m)
-  tab = open_at("year=eeeeoooooo")
+  tab = open_page("/?year=eeeeoooooo")
   tab.type("Follow applicants from", "May")
   expect tab.address() == "/?year=eeeeoooooo&follow=may"
   link = copy_address(tab)
   expect link == "/?year=eeeeoooooo&follow=may#office"
 
   tab.reload()
-  for opened in [tab, open_tab(link, browser: "friend")] {
+  for opened in [tab, open_page(link, browser: "friend")] {
     expect read(opened, ".breakdown tbody tr")[3] == "All 20 16 4 0 80% 20 days 2 days"
     expect read(opened, ".rival .measure-eventual dt") == List.filled(4, Text("May’s share"))
     expect read(opened, ".desk [aria-selected=true] .name") == ["The headline"]
@@ -120,7 +121,7 @@ test "the followed month outlasts a reload, and goes in the copied link" {
 
 test "a link can follow a month that's yet to come, and starting over and Undo leave it alone" {
   set_time_limit(2m)
-  tab = open_at("year=ooo&promise=14&follow=june")
+  tab = open_page("/?year=ooo&promise=14&follow=june")
   expect read(tab, ".breakdown tbody td:nth-child(6)")[3] == "too early to say"
   for (button, address) in [
     ("Start over", "/?year=&promise=14&follow=june"),
@@ -134,7 +135,7 @@ test "a link can follow a month that's yet to come, and starting over and Undo l
 
 test "anything but a month's full name in lower case picks none, and leaves the address" {
   set_time_limit(2m)
-  tab = open_at("year=eeeeoooooo&follow={each("May", "5", "", "sep")}")
+  tab = open_page("/?year=eeeeoooooo&follow={each("May", "5", "", "sep")}")
   expect tab.value("Follow applicants from") == "april"
   expect read(tab, ".breakdown tbody tr")[3].starts_with("All 31 ")
   expect tab.address() == "/?year=eeeeoooooo"
@@ -143,7 +144,7 @@ test "anything but a month's full name in lower case picks none, and leaves the 
 
 test "picking a month keeps the rest of the address and the page still, and Back doesn't undo it" {
   set_time_limit(2m)
-  tab = open_with(:mouse, each(1280, 390), "lang=cy&year=ne")
+  tab = open_page("/?lang=cy&year=ne", window: (each(1280, 390), 800), is_still: true)
   tab.click("run the office yourself")
   tab.focus("Follow applicants from")
   before = tab.bounding_box(css(".desk .plot"))
@@ -166,7 +167,7 @@ test "an odd address loses a follow that's no month, and keeps its other parts" 
     ("q=%26follow%3D#a?follow=5", "&q=%26follow%3D#a?follow=5"),
     ("follow=may&%66ollow=june&&follow", ""),
   )
-  tab = open_at("follow=May&year=ne&{rest}")
+  tab = open_page("/?follow=May&year=ne&{rest}")
   expect tab.address() == "/?year=ne{kept}"
 }
 
@@ -184,9 +185,8 @@ const buttons: List<Text> = [
 test "whatever the reader has done, their address and their link show a friend the same figures" {
   set_time_limit(2m)
   var rng = random.new(each(1, 2, 3))
-  tab = open_at("year=ne")
-  friend = open_tab("/", browser: "friend")
-  friend.set_frame_rate(2)
+  tab = open_page("/?year=ne")
+  friend = open_page("/", browser: "friend")
   tab.click("run the office yourself")
   for round in 0..4 {
     if rng.below(3) > 0 {

@@ -1,5 +1,5 @@
-import test_tabs { BoundingBox, BrowserTab, becomes_true, css, open_blank_tab }
-import ./helpers { expect_labels_clear, play, read, settle }
+import test_tabs { BrowserTab, becomes_true, css }
+import ./helpers { expect_labels_clear, open_page, read, settle }
 
 with test_tabs
 
@@ -8,28 +8,20 @@ fn scroll_to(tab: BrowserTab, scene: Scene, from_top: F64 = 450.0) {
   settle()
 }
 
-// Opens the page without its animations, so that there's nothing to wait for between passages.
-fn open_still(width: Int, height: Int) -> BrowserTab {
-  tab = open_blank_tab()
-  tab.resize(width, height)
-  tab.set_reduced_motion(true)
-  tab.visit("/")
-  tab
-}
-
 // The figure above the chart for the measure that the passage is about.
 fn measured(tab: BrowserTab) -> List<Text> {
   read(tab, ".stage .readouts > :not(.resting) .figure")
 }
 
 test "the page opens on three waiting times for one office" {
-  tab = play([])
+  tab = open_page("/")
+  settle()
   expect read(tab, ".stage .figure") == ["5 days", "86 days", "35 days"]
   expect read(tab, ".story header .quote") == ["5 days", "86 days"]
 }
 
 test "the passages quote the office's figures" {
-  tab = play([])
+  tab = open_page("/")
   expect tab.has_text(css("#scene-surge"), "There are 28 people in it.")
   expect read(tab, "#scene-headline .quote") == ["48 days"]
   expect read(tab, "#scene-quick_fix .quote") == ["5 days"]
@@ -44,7 +36,8 @@ test "the passages quote the office's figures" {
 
 test "the chart follows the passage, and forgets June's final wait on the way back up" {
   set_time_limit(2m)
-  tab = play([])
+  tab = open_page("/")
+  settle()
   is_phone = each(false, true)
   if is_phone { tab.resize(390, 800) }
   for (scene, date, level, highlighted) in [
@@ -64,7 +57,8 @@ test "the chart follows the passage, and forgets June's final wait on the way ba
 
 test "June has no final wait on the chart while its passage is at the top of the window" {
   set_time_limit(2m)
-  tab = play([])
+  tab = open_page("/")
+  settle()
   tab.resize(1366, 650)
   scroll_to(tab, :unknown, from_top: 30.0)
   expect read(tab, ".stage .level") == ["at least 76 days"]
@@ -80,8 +74,8 @@ fn bring_to_top(tab: BrowserTab, scene: Scene) {
 
 test "in any window, a passage keeps the chart until its heading starts to go out of sight" {
   set_time_limit(2m)
-  (width, height) = each((1920, 1080), (1366, 650), (844, 340), (820, 1180), (390, 750))
-  tab = open_still(width, height)
+  window = each((1920, 1080), (1366, 650), (844, 340), (820, 1180), (390, 750))
+  tab = open_page("/", window: window, is_still: true)
   for scene in Scene.all[1..] {
     bring_to_top(tab, scene)
     expect tab.attribute(css(".passage.current"), "id") == "scene-{scene.name}"
@@ -91,8 +85,8 @@ test "in any window, a passage keeps the chart until its heading starts to go ou
 
 test "Page Down stops at every passage's chart" {
   set_time_limit(2m)
-  (width, height) = each((1920, 1080), (1366, 650))
-  tab = open_still(width, height)
+  window = each((1920, 1080), (1366, 650))
+  tab = open_page("/", window: window, is_still: true)
   for scene in Scene.all[1..] {
     tab.press("pagedown")
     expect becomes_true(
@@ -103,7 +97,8 @@ test "Page Down stops at every passage's chart" {
 }
 
 test "the story's bars can be seen on a phone that's on its side" {
-  expect open_still(667, 280).bounding_box(css(".stage .plot")).height >= 100.0
+  tab = open_page("/", window: (667, 280), is_still: true)
+  expect tab.bounding_box(css(".stage .plot")).height >= 100.0
 }
 
 test "in any small window, every passage's chart has room for its bars and is wholly in view" {
@@ -111,7 +106,7 @@ test "in any small window, every passage's chart has room for its bars and is wh
 
   // The last is a desktop at 400% zoom.
   (width, height) = each((320, 568), (844, 340), (568, 260), (320, 256))
-  tab = open_still(width, height)
+  tab = open_page("/", window: (width, height), is_still: true)
   for scene in Scene.all[1..] {
     bring_to_top(tab, scene)
     (stage, caption) = (tab.bounding_box(css(".stage")), tab.bounding_box(css(".stage figcaption")))
@@ -124,7 +119,7 @@ test "in any small window, every passage's chart has room for its bars and is wh
 test "in any window, no passage's label hides anything" {
   set_time_limit(2m)
   (width, height) = each((1280, 800), (820, 1180), (667, 280), (390, 750))
-  tab = open_still(width, height)
+  tab = open_page("/", window: (width, height), is_still: true)
   for scene in Scene.all.filter(scene => scene.measure is not none) {
     bring_to_top(tab, scene)
     expect_labels_clear(tab, ".stage")
@@ -134,7 +129,7 @@ test "in any window, no passage's label hides anything" {
 
 test "the story says that it's looking back to July, while its chart stays at August" {
   set_time_limit(2m)
-  tab = open_still(1280, 800)
+  tab = open_page("/", is_still: true)
   bring_to_top(tab, :left_out)
   expect read(tab, "#scene-left_out > :has(+ .sheet .verdict)")
     == ["Look back a month, to July, when the order changed."]
@@ -146,7 +141,7 @@ test "the story says that it's looking back to July, while its chart stays at Au
 }
 
 test "a report from another month than its chart's has that month named just before it" {
-  tab = play([])
+  tab = open_page("/")
   var reports = 0
   for scene in Scene.all[1..] {
     passage = "#scene-{scene.name}"

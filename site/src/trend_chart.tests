@@ -1,5 +1,5 @@
 import test_tabs { BrowserTab, css, role }
-import ./helpers { open_with, settle }
+import ./helpers { open_page, settle }
 import ./model { Model }
 
 with test_tabs
@@ -25,7 +25,7 @@ fn is_tip_inside(tab: BrowserTab, width: Int, height: Int) -> Bool {
 
 test "a tap on a dot or in its column shows the month's tip, until a tap elsewhere" {
   set_time_limit(2m)
-  tab = open_with(:finger, 390, "year=ooooeenneo")
+  tab = open_page("/?year=ooooeenneo", window: (390, 800), pointer: :finger, is_still: true)
   tab.tap(css(".trend .measure-headline .dot[data-tip^=December]"))
   expect tips(tab)
     == ["December Headline: 171 days Age of open cases: 30 days Eventual wait: at least 17 days"]
@@ -39,7 +39,7 @@ test "a tap on a dot or in its column shows the month's tip, until a tap elsewhe
 
 test "a month that hasn't been run has no tip" {
   set_time_limit(2m)
-  tab = open_with(:finger, 390, "year=ooo")
+  tab = open_page("/?year=ooo", window: (390, 800), pointer: :finger, is_still: true)
   tap_column(tab, :may, 0.5, 0.1)
   expect tips(tab).size == 1
   tap_column(tab, :september, 0.5, 0.5)
@@ -49,8 +49,7 @@ test "a month that hasn't been run has no tip" {
 test "every tip on the page can be had by a finger, wholly inside the window" {
   set_time_limit(2m)
   (width, height) = each((320, 568), (844, 260), (1024, 768))
-  tab = open_with(:finger, width, "year=ooneooeenn")
-  tab.resize(width, height)
+  tab = open_page("/?year=ooneooeenn", window: (width, height), pointer: :finger, is_still: true)
 
   // Only the chart's dots have tips. Anything else that gets one has to be tapped here too.
   expect tab.count(css("[data-tip]")) == tab.count(css("{plot} .dot"))
@@ -67,10 +66,9 @@ test "every tip on the page can be had by a finger, wholly inside the window" {
 
 test "a tip goes when its own month is undone, and doesn't come back when that's run again" {
   set_time_limit(2m)
-  tab = open_with(:finger, 1024, "year=ooo")
 
   // This is tall enough that reaching a button doesn't scroll the chart away, and keys aren't taps.
-  tab.resize(1024, 2400)
+  tab = open_page("/?year=ooo", window: (1024, 2400), pointer: :finger, is_still: true)
   tab.focus("Undo")
   tap_column(tab, :april, 0.5, 0.1)
   expect tips(tab)[0].ends_with("Eventual wait: {Model("ooooo").eventual_wait(150, 3)}")
@@ -84,7 +82,7 @@ test "a tip goes when its own month is undone, and doesn't come back when that's
 
 test "a drag on the chart scrolls the essay and picks no month, and a tip leaves with its chart" {
   set_time_limit(2m)
-  tab = open_with(:finger, 390, "year=ooooeenneo")
+  tab = open_page("/?year=ooooeenneo", window: (390, 800), pointer: :finger, is_still: true)
   tap_column(tab, :october, 0.5, 0.65)
   (tip, before) = (tips(tab), tab.bounding_box(css(plot)).y)
   tab.finger_down(css(plot), 50.0, 150.0)
@@ -100,7 +98,7 @@ test "a drag on the chart scrolls the essay and picks no month, and a tip leaves
 
 test "a mouse takes over from a finger, and its click leaves no tip behind" {
   set_time_limit(2m)
-  tab = open_with(:mouse, 1280, "year=ooooeenneo")
+  tab = open_page("/?year=ooooeenneo", is_still: true)
   tap_column(tab, :october, 0.5, 0.65)
   settle()
   tab.hover(css(".trend .measure-headline .dot[data-tip^=December]"))
