@@ -1,11 +1,34 @@
 import test_tabs { BrowserTab, css, open_blank_tab, wait }
-import ./office { Order }
+import ./office { Difficulty, Office, Order }
+import ./tenure { Tenure }
+import ./year { last_day, office_on }
 
 // The figures that the page tests spell out didn't come from the page's code. To work out new ones,
 // use model.tests.
 
-// Four months of first come, first served, and then two of the newest first.
+// The reader's orders from March: four months of the oldest first, and then two of the newest.
 pub const lurch: List<Order> = [:oldest, :oldest, :oldest, :oldest, :newest, :newest]
+
+// The reader's office at the end of August.
+pub fn office_after_lurch() -> Office {
+  var tenure = Tenure()
+  for order in lurch { tenure.run_a_month(order) }
+  office_on(last_day(tenure.plan()), tenure.plan())
+}
+
+// A small office whose clerk takes the easiest first. Each arrival is a day and a kind of case.
+pub fn office_after(days: Int, post: [(Int, Difficulty)]) -> Office {
+  var office = Office()
+  for today in 0..days {
+    for (arrived, difficulty) in post {
+      if arrived == today { office.receive(difficulty) }
+    }
+
+    office.work_a_day(:easiest)
+  }
+
+  office
+}
 
 // A test has to run every frame that it waits through, and each frame runs the office afresh. Two a
 // second keeps that quick, and still draws a frame partway through a month or a rewind.

@@ -1,6 +1,5 @@
+import ./helpers { office_after_lurch }
 import ./year { Plan, last_day, office_on }
-
-const lurch: Plan = [:oldest, :oldest, :oldest, :oldest, :oldest, :oldest, :newest, :newest]
 
 test "each figure is the average of just the bars that it's said to count" (
   plan: Plan,
@@ -19,7 +18,7 @@ test "each figure is the average of just the bars that it's said to count" (
 }
 
 test "each measure says whom it counts and whom it leaves out" {
-  office = office_on(240, lurch)
+  office = office_after_lurch()
   said = Measure.all.flat_map(
     measure => Side.all.map(side => Lens { measure, month: :may, side }.describe(office))
   )
@@ -35,5 +34,5 @@ test "each measure says whom it counts and whom it leaves out" {
 }
 
 test "an \"at least\" is rounded down, even from 76.9 days" {
-  expect Measure.eventual.read(office_on(240, lurch), :june).in_words() == "at least 76 days"
+  expect Measure.eventual.read(office_after_lurch(), :june).in_words() == "at least 76 days"
 }

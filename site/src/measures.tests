@@ -1,3 +1,5 @@
+import ./helpers { office_after }
+
 const january = Cohort { month: :january }
 
 // Five applications come in round the end of January, and the clerk takes the easiest first.
@@ -6,17 +8,7 @@ const january = Cohort { month: :january }
 //     closed    2   31   39   32   34
 //     waited    2    5   11    3    4
 fn small_office(day: Int) -> Office {
-  post = [(0, Difficulty.routine), (26, :tangled), (28, :tangled), (29, :simple), (30, :routine)]
-  var office = Office()
-  for today in 0..day {
-    for (arrived, difficulty) in post {
-      if arrived == today { office.receive(difficulty) }
-    }
-
-    office.work_a_day(:easiest)
-  }
-
-  office
+  office_after(day, [(0, :routine), (26, :tangled), (28, :tangled), (29, :simple), (30, :routine)])
 }
 
 test "the headline counts a case for 30 days after it closes" {

@@ -1,20 +1,7 @@
+import ./helpers { office_after }
 import ./office { Difficulty }
 
 const january = Cohort { month: :january }
-
-// The clerk takes the easiest first. Each arrival is a day and a kind of case.
-fn office_after(days: Int, post: [(Int, Difficulty)]) -> Office {
-  var office = Office()
-  for today in 0..days {
-    for (arrived, difficulty) in post {
-      if arrived == today { office.receive(difficulty) }
-    }
-
-    office.work_a_day(:easiest)
-  }
-
-  office
-}
 
 test "the middle wait is found in any order, and is the shorter of two" {
   expect middle_of([]) is none
