@@ -1,4 +1,4 @@
-import test_tabs { css }
+import test_tabs { BrowserTab, css }
 import ./helpers { Pointer, open_page, settle }
 
 with test_tabs
@@ -15,7 +15,7 @@ test "a year of the widest figures fits a phone, a tablet and a phone on its sid
   }
 }
 
-test "the promise's widest figures fit any window, and no table has to scroll sideways" {
+test "the promise's widest figures fit any window" {
   set_time_limit(2m)
   tab = open_page("/?year=ooooooo&promise=90")
   tab.click("Open the office’s books")
@@ -24,13 +24,8 @@ test "the promise's widest figures fit any window, and no table has to scroll si
   expect tab.has_text(css(".yours"), "between 0% and 100%")
   for width in [320, 390, 660, 750, 820, 1024, 1150] {
     tab.resize(width, 800)
-    for parts in ["html", ".readout", ".share", ".promise label", ".breakdown td", ".notice"] {
+    for parts in ["html", ".readout", ".share", ".promise label", ".notice"] {
       expect not tab.overflows_horizontally(css(parts))
-    }
-
-    for holder in [".promise", ".history"] {
-      (sheet, table) = (tab.bounding_box(css(holder)), tab.bounding_box(css("{holder} table")))
-      expect table.x + table.width <= sheet.x + sheet.width
     }
   }
 }
@@ -38,9 +33,19 @@ test "the promise's widest figures fit any window, and no table has to scroll si
 // A table is tightest just after its layout changes, so these are close together there. The first
 // is what a scroll bar leaves of 320.
 const widths: List<Int> = [
-  305, 320, 360, 390, 480, 600, 640, 680, 700, 720, 740, 760, 768, 769, 780, 800, 820, 840, 880,
-  960, 1024, 1120, 1140, 1180, 1280, 1920,
+  305, 320, 360, 390, 480, 600, 640, 660, 680, 700, 720, 740, 750, 760, 768, 769, 780, 800, 820,
+  840, 880, 960, 1024, 1120, 1140, 1150, 1180, 1280, 1920,
 ]
+
+// Nothing is cut off or has to be scrolled to, and neither table sticks out of what holds it.
+fn are_tables_whole(tab: BrowserTab) -> Bool {
+  right_edges =
+    tab.bounding_boxes(css(".promise, .breakdown, .history, table")).map(box => box.x + box.width)
+  [promise, breakdown, kinds, history, books] = right_edges else panic("there are two tables")
+  kinds <= min(promise, breakdown)
+    and books <= history
+    and not tab.overflows_horizontally(css("html, .data-table, td, th"))
+}
 
 test "at any width, with a finger or a mouse, every table and each of its cells is whole" {
   set_time_limit(2m)
@@ -48,6 +53,7 @@ test "at any width, with a finger or a mouse, every table and each of its cells 
   // Between them, these have the longest words and figures of both tables.
   (query, month) = each(
     ("year=ooooeenneo&promise=14", "December"),
+    ("year=ooooeenneo&promise=14", "April"),
     ("year=nnnnnnnnnn&promise=90", "April"),
     ("year=ooooooo&promise=90", "September"),
   )
@@ -58,7 +64,7 @@ test "at any width, with a finger or a mouse, every table and each of its cells 
 
   cut_off = widths.filter(width => {
     tab.resize(width, 800)
-    tab.overflows_horizontally(css("html, .data-table, td, th"))
+    not are_tables_whole(tab)
   })
 
   expect cut_off == []

@@ -44,11 +44,6 @@ test "the promise's label is in view and clear of the bars, in a wide window or 
     for part in tab.bounding_boxes(css(".desk :is(.plot, .bar, .strip, .months, .level span)")) {
       expect not label.overlaps(part)
     }
-
-    (holder, table) =
-      (tab.bounding_box(css(".breakdown")), tab.bounding_box(css(".breakdown table")))
-    expect table.x + table.width <= holder.x + holder.width
-    expect not tab.overflows_horizontally(css(".breakdown td"))
   }
 }
 
