@@ -11,6 +11,31 @@ test "the reader takes over a quiet office, with nothing to undo" {
   for label in ["Undo", "Start over", "Same to year’s end"] { expect tab.is_disabled(label) }
 }
 
+test "README.md's example shows a low headline over an old pile" {
+  tab = open_page("/?year=oooonn#office")
+  expect read(tab, ".desk .name") == ["The headline", "Still waiting", "April’s applicants"]
+  expect read(tab, ".desk .figure") == ["5 days", "86 days", "35 days"]
+  expect read(tab, ".desk .ledger") == ["143 received = 113 closed + 30 still open"]
+  expect read(tab, ".desk .verdict :is(.kicker, .stamp)")
+    == ["August’s report", "Misleading improvement"]
+}
+
+test "until a month is picked, the desk follows the latest one, as far as April" {
+  tab = open_page("/")
+  followed = ".desk .readout.measure-eventual :is(.name, .figure)"
+  expect read(tab, followed) == ["February’s applicants", "3 days"]
+  for expected in [
+    ["March’s applicants", "at least 6 days"],
+    ["April’s applicants", "at least 14 days"],
+    ["April’s applicants", "at least 31 days"],
+  ] {
+    run_months(tab, [:oldest])
+    expect read(tab, followed) == expected.map(words => Text(words))
+  }
+
+  expect tab.address() == "/?year=ooo"
+}
+
 test "each application has a bar as tall as its wait, and the open ones are marked" {
   tab = open_page("/")
   run_months(tab, lurch)
@@ -36,6 +61,18 @@ test "each measure highlights whom it leaves out, or whom it counts" {
     expect read(tab, ".sides label")[0].starts_with("Counted: {counted} people")
     tab.click(css(".desk [value=left_out]"))
   }
+}
+
+test "following a month turns to its measure, and keeps the side that's highlighted" {
+  tab = open_page("/?year=nnnnnn")
+  counted = css(".desk [value=counted]")
+  tab.click(counted)
+  tab.type("Follow applicants from", "March")
+  expect read(tab, ".desk [aria-selected=true] :is(.name, .figure)")
+    == ["March’s applicants", "at least 79 days"]
+  expect tab.is_checked(counted)
+  expect read(tab, ".sides label")[0] == "Counted: 23 people who applied in March, 11 still waiting"
+  expect tab.count(css(".desk .highlighted")) == 23
 }
 
 test "a month with open cases has only a floor, and one that's yet to come has nothing" {

@@ -29,6 +29,20 @@ test "only the desk's chart shows the promise" {
   }
 }
 
+test "the four offices' charts have no margin, line, strip, wash or stripes" {
+  set_time_limit(2m)
+  tab = open_page("/?year=nnnnnn#office", is_still: true)
+  for part in [".level", ".deadline", ".strip", ".highlight", ".stripes"] {
+    expect tab.count(css(".rival {part}")) == 0 and tab.count(css(part)) > 0
+  }
+
+  plots = tab.bounding_boxes(css(".rival .plot"))
+  expect plots.size == 4
+  for place, chart in tab.bounding_boxes(css(".rival .pile")) {
+    expect plots[place].x + plots[place].width == chart.x + chart.width
+  }
+}
+
 test "the promise's label is in view and clear of the bars, in a wide window or on a phone" {
   set_time_limit(2m)
   tab = open_page("/?year=ooooeenneo&promise=14")

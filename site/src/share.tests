@@ -171,6 +171,32 @@ test "an odd address loses a follow that's no month, and keeps its other parts" 
   expect tab.address() == "/?year=ne{kept}"
 }
 
+test "an address that only follows a month stays as it is, and has no year to copy" {
+  tab = open_page("/?follow=december")
+  expect tab.address() == "/?follow=december"
+  expect read(tab, ".desk .figure") == ["3 days", "no one to count", "too early to say"]
+  expect read(tab, ".rival .measure-eventual .name")
+    == List.filled(3, Text("December’s applicants"))
+  expect read(tab, ".rival .measure-eventual .figure") == List.filled(3, Text("too early to say"))
+  expect tab.has_text(css(".yours"), "You haven’t run August yet.")
+  expect tab.is_disabled("Copy a link to this year")
+}
+
+test "a repeated parameter's first value counts, and the link has only the reader's choices" {
+  tab = open_page("/?year=ne&follow=may&follow=june&promise=60&promise=14&x=1#portal")
+  expect tab.value("Follow applicants from") == "may" and tab.is_checked("60 days")
+  tab.click("Oldest first")
+  expect tab.address() == "/?year=neo&promise=60&follow=may&x=1#portal"
+  expect copy_address(tab) == "/?year=neo&promise=60&follow=may#office"
+}
+
+test "a link that's damaged, and ends a sentence, keeps the months before the damage" {
+  tab = open_page("/?year=ne).o&follow=may.")
+  expect tab.is_visible("Who goes first in May?")
+  expect tab.value("Follow applicants from") == "april"
+  expect tab.address() == "/?year=ne"
+}
+
 // All that depends on the reader's choices, apart from the measure and the slider, which only
 // change how it's looked at.
 fn figures(tab: BrowserTab) -> List<Text> {

@@ -127,6 +127,16 @@ test "in any window, no passage's label hides anything" {
   }
 }
 
+test "the story's bars stay still when a line appears" {
+  set_time_limit(2m)
+  tab = open_page("/", is_still: true)
+  expect tab.count(css(".stage .level")) == 0
+  before = tab.bounding_boxes(css(".stage :is(.plot, .bar)")).map(box => (box.x, box.width))
+  bring_to_top(tab, :left_out)
+  expect tab.count(css(".stage .level")) == 1
+  expect tab.bounding_boxes(css(".stage :is(.plot, .bar)")).map(box => (box.x, box.width)) == before
+}
+
 test "the story says that it's looking back to July, while its chart stays at August" {
   set_time_limit(2m)
   tab = open_page("/", is_still: true)
