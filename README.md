@@ -59,7 +59,7 @@ No rule above relies on a check at run time.
 - **The drawing:** whom each measure highlights, the stripes, the charts' heights, the labels and the animation.
 - **The controls:** that each button does what it says, the keys, the focus, finding the bar under a pointer, keeping the year, the promise and the followed month in the address, and what a reload forgets.
 
-`model.tests` is a second office, which shares only the text of the arrivals with the real one, and has to stay that separate. `audit.tests` compares the books, bars, figures, highlighting, standings, shares and typical waits with it for generated plans and days. `page_audit.tests` reads the page itself back against it, in years that between them earn every verdict, frame by frame through a month, and while the desk's buttons are pressed at random. `app.tests` checks that no table or cell is cut off, at 26 widths with a finger and with a mouse. `pile_chart.tests` checks the lines' labels in four years and four windows. `trend_chart.tests` taps every month's column. `share.tests` makes random choices, and opens the address and the copied link in another browser. `story.tests` goes through every passage, in windows from a desktop's down to one at 400% zoom. `desk.tests` presses each of the desk's buttons by keyboard until it's unavailable, and `inspector.tests` tries every chart's keys with each modifier. The page hasn't been tried with a screen reader.
+`model.tests` is a second office, which shares only the text of the arrivals with the real one, and has to stay that separate. `audit.tests` compares the books, bars, figures, highlighting, standings, shares and typical waits with it for generated plans and days. `page_audit.tests` reads the page itself back against it, in years that between them earn every verdict, frame by frame through a month, and while the desk's buttons are pressed at random. `app.tests` checks that no table or cell is cut off, at 26 widths with a finger and with a mouse. `pile_chart.tests` checks the lines' labels in four years and four windows. `trend_chart.tests` taps every month's column. `address.tests` makes random choices, and opens the address and the copied link in another browser. `story.tests` goes through every passage, in windows from a desktop's down to one at 400% zoom. `desk.tests` presses each of the desk's buttons by keyboard until it's unavailable, and `inspector.tests` tries every chart's keys with each modifier. The page hasn't been tried with a screen reader.
 
 The story's figures are computed, but its sentences were written for this year's arrivals, so reread `passages.stet` if you change `year.stet`.
 

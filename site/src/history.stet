@@ -1,6 +1,7 @@
 // The reader's year so far, as a chart and as a table.
 import fields
 import extra/data_table { column }
+import ./copy_link { CopyLinkButton }
 import ./game
 import ./lens { Measure }
 import ./measures { Cohort }
@@ -9,14 +10,13 @@ import ./promise { Promise }
 import ./report { Report }
 import ./series { reading_in }
 import ./office { Office }
-import ./share { ShareButton }
 import ./trend_chart { TrendChart }
 import ./verdict_card { Stamp }
 import ./year { Plan, office_on }
 
 pub view History() {
   <section class="history sheet stack">
-    <header><h3>"Your year, month by month"</h3><ShareButton/></header>
+    <header><h3>"Your year, month by month"</h3><CopyLinkButton/></header>
     <TrendChart reports={game.reports} office={game.reported_office}/>
     <details>
       <summary>"Open the office’s books"</summary>

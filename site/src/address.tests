@@ -1,6 +1,5 @@
 import random
 import test_tabs { BrowserTab, css }
-import ./calendar { Month }
 import ./helpers { lurch, open_page, read, run_months, settle }
 
 with test_tabs
