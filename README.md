@@ -39,7 +39,7 @@ Some rules say that a figure won't change later. That's whatever orders come nex
 
 **In time, late and can't tell yet add up to those who applied, and the three kinds add up to All.**
 - Proved: both sums hold under every promise. Each count takes in just the people that [its rule](#the-promise) names, and so does the count of those waiting who are already late. Each bar is judged by the same rule (`promise.stet`).
-- Proved: each share is of the people that its rule names, and is rounded as the rule says. Once a month is over, its share is a range just when some can't be told yet, and in words a range begins "between". It's never a plain 100% while one of its applicants is late or could be (`percentage.stet`).
+- Proved: each share is of the people that its rule names, and is rounded as the rule says. Once a month is over, its share is a range just when some can't be told yet, and in words a range begins "between". It's never a plain 100% while one of its applicants is late or could be (`share.stet`).
 
 **Under one promise, nobody in time or late ever changes sides, a range only narrows, and the final share lies within it.**
 - Proved of each bar, and of the share of a month or of one kind of its cases. Once such a share is one figure, it never changes (`promise_foresight.stet`).
@@ -119,7 +119,7 @@ A copied link opens with the year, the promise and the picked month that its sen
 
 ## The code
 
-It's all in site/src. The rules are in `office`, `measures`, `average`, `typical`, `verdict`, `report`, `promise` and `percentage`, and `year` has the arrivals. Any day's picture comes from running the office from January to that day, so it holds nothing of what happens later. `game` has the reader's state, and reports only the months that the bars have played. `playback` animates an office, and `app` lists the essay's parts in order.
+It's all in site/src. The rules are in `office`, `measures`, `average`, `typical`, `verdict`, `report`, `promise` and `share`, and `year` has the arrivals. Any day's picture comes from running the office from January to that day, so it holds nothing of what happens later. `game` has the reader's state, and reports only the months that the bars have played. `playback` animates an office, and `app` lists the essay's parts in order.
 
 The page uses Stet's look, icons, tabs, tooltips, floating panel, toasts and data table. It leaves these:
 - Tooltips, on the bars. A bar can be two pixels wide, so one control over each chart finds the bar for a pointer, a finger or the keys.

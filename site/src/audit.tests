@@ -6,10 +6,10 @@ import ./lens { Lens, Measure, eventual_reading }
 import ./measures { Cohort }
 import ./model { Model, how_many }
 import ./office { Difficulty, Order }
-import ./percentage { cohort_share, reported_share }
 import ./promise { Promise }
 import ./report { reports }
 import ./scenes { story_plan }
+import ./share { cohort_share, reported_share }
 import ./typical { typical_wait }
 import ./year { Plan, office_on }
 

@@ -5,8 +5,8 @@ import ./calendar { Month }
 import ./lens { Measure, eventual_reading }
 import ./measures { Cohort }
 import ./office { Difficulty, Office }
-import ./percentage { cohort_share }
 import ./promise { Promise, Standing }
+import ./share { cohort_share }
 import ./typical { typical_wait }
 
 data Row {

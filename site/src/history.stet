@@ -5,11 +5,11 @@ import ./copy_link { CopyLinkButton }
 import ./game
 import ./lens { Measure }
 import ./measures { Cohort }
-import ./percentage { cohort_share, reported_share }
+import ./office { Office }
 import ./promise { Promise }
 import ./report { Report }
 import ./series { reading_in }
-import ./office { Office }
+import ./share { cohort_share, reported_share }
 import ./trend_chart { TrendChart }
 import ./verdict_card { Stamp }
 import ./year { Plan, office_on }

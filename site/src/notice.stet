@@ -3,8 +3,8 @@ import ./calendar { Month }
 import ./lens { Measure, days_in_words, people, reading_of }
 import ./measures { Cohort, applied_in, eventual_wait, headline, open_age }
 import ./office { Office }
-import ./percentage { cohort_share, reported_share }
 import ./promise { Promise }
+import ./share { cohort_share, reported_share }
 import ./typical { typical_wait }
 
 pub fn notice(measure: Measure, office: Office, promise: Promise) -> Text {

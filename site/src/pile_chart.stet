@@ -7,10 +7,10 @@ import ./promise { Promise }
 import ./scale { Scale }
 
 // The dots above an open bar take this much of the chart's height.
-const trail_share = 0.045
+const trail_fraction = 0.045
 
 // A late bar has a stripe at each step of this much.
-const stripe_share = 0.04
+const stripe_fraction = 0.04
 
 // The drawing's own units are applications across and days up. A calm chart highlights a bar with a
 // strip under its foot, and not a wash behind it. The lines' labels go in a margin, which a chart
@@ -25,7 +25,7 @@ pub view PileChart(
   promise: Promise? = none,
 ) {
   live bars = bars_of(office)
-  live stripe = scale.days * stripe_share
+  live stripe = scale.days * stripe_fraction
 
   <div
     class="pile"
@@ -47,7 +47,7 @@ pub view PileChart(
             is_highlighted={lens?.highlights(bar, office.today) else false}
             is_calm={is_calm}
             is_late={promise?.standing(bar) == :late}
-            trail={scale.days * trail_share}
+            trail={scale.days * trail_fraction}
           />
         }
       </svg>

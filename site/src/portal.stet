@@ -5,8 +5,8 @@ import ./game
 import ./lens { Measure, reading_of }
 import ./measures { headline }
 import ./notice { notice }
-import ./percentage { reported_share }
 import ./scenes { Scene }
+import ./share { reported_share }
 
 pub view Portal() {
   live is_yours = game.tenure.has_begun()

@@ -3,8 +3,8 @@
 import ./bars { bars_of }
 import ./measures { Cohort, applied_in }
 import ./office { Application, ClosedCase, Office }
-import ./percentage { Share, cohort_share }
 import ./promise { Promise }
+import ./share { Share, cohort_share }
 import ./year { Plan, agree_before, later_days_continue, office_on }
 
 // Everyone keeps their bar, and nobody who was in time or late has changed sides.

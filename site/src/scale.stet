@@ -28,10 +28,10 @@ pub fn Scale.covering(self, other: Scale) -> Scale {
   Scale { columns: max(@columns, other.columns), days: max(@days, other.days) }
 }
 
-pub fn Scale.toward(self, other: Scale, share: F64) -> Scale {
+pub fn Scale.toward(self, other: Scale, progress: F64) -> Scale {
   Scale {
-    columns: @columns + (other.columns - @columns) * share,
-    days: @days + (other.days - @days) * share,
+    columns: @columns + (other.columns - @columns) * progress,
+    days: @days + (other.days - @days) * progress,
   }
 }
 

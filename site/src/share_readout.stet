@@ -1,8 +1,8 @@
 import ./calendar { Month }
 import ./measures { Cohort }
 import ./office { Office }
-import ./percentage { Share, cohort_share, reported_share }
 import ./promise { Promise }
+import ./share { Share, cohort_share, reported_share }
 
 // An office's two shares, each in the color of the measure that counts the same people.
 pub view Shares(office: Office, month: Month, promise: Promise) {
