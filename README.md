@@ -28,7 +28,7 @@ Some rules say that a figure won't change later. That's whatever orders come nex
 - Proved: the headline averages just the cases that closed in the last 30 days, and the age of open cases just those still open (`measures.stet`).
 - Proved: a bar is marked finished only if its case has closed, and then it's as tall as that wait (`bars.stet`).
 - Proved: once a month is over, its eventual wait counts all of its applicants. It's "at least" while any of them is waiting, and a plain figure otherwise. The same goes for each kind of case on its own (`measures.stet`, `calendar.stet`).
-- Proved: an average that's "at least" is rounded down, and the others go to the nearest day. In words, such a wait begins "at least", and so does its figure in a tip on the year's chart (`lens.stet`, `series.stet`).
+- Proved: an average that's "at least" is rounded down, and the others go to the nearest day. In words, such a wait begins "at least", and so does its figure in a tip on the year's chart (`reading.stet`, `series.stet`).
 - Proved: once a month is over, its [typical wait](#the-typical-wait) is the middle one among all of its applicants, with an open case counted by its days so far. It's a plain figure just when half of them or more have been answered within it, and "at least" otherwise. The same goes for each kind of case on its own (`typical.stet`).
 - Proved: a plain eventual or typical wait never changes later, and an "at least" never turns out to be too high (`foresight.stet`, `typical_foresight.stet`).
 
@@ -119,7 +119,7 @@ A copied link opens with the year, the promise and the picked month that its sen
 
 ## The code
 
-It's all in site/src. The rules are in `office`, `measures`, `average`, `typical`, `verdict`, `report`, `promise` and `share`, and `year` has the arrivals. Any day's picture comes from running the office from January to that day, so it holds nothing of what happens later. `game` has the reader's state, and reports only the months that the bars have played. `playback` animates an office, and `app` lists the essay's parts in order.
+It's all in site/src. The rules are in `office`, `measures`, `average`, `reading`, `typical`, `verdict`, `report`, `promise` and `share`, and `year` has the arrivals. Any day's picture comes from running the office from January to that day, so it holds nothing of what happens later. `game` has the reader's state, and reports only the months that the bars have played. `playback` animates an office, and `app` lists the essay's parts in order.
 
 The page uses Stet's look, icons, tabs, tooltips, floating panel, toasts and data table. It leaves these:
 - Tooltips, on the bars. A bar can be two pixels wide, so one control over each chart finds the bar for a pointer, a finger or the keys.

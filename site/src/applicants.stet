@@ -1,9 +1,9 @@
 // The invented people behind the bars.
 import ./bars { Bar }
 import ./calendar { rough_date }
-import ./lens { days_in_words }
 import ./office { Application, Difficulty }
 import ./promise { Promise }
+import ./words { days_in_words }
 
 // The two sizes have no common factor, so the first 17 × 13 applicants all have different names.
 const given_names: List<Text> = [

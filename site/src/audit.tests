@@ -2,11 +2,12 @@
 import ./bars { bars_of }
 import ./calendar { Month }
 import ./commentary { pile_sentence }
-import ./lens { Lens, Measure, eventual_reading }
-import ./measures { Cohort }
+import ./lens { Lens }
+import ./measures { Cohort, Measure }
 import ./model { Model, how_many }
 import ./office { Difficulty, Order }
 import ./promise { Promise }
+import ./reading { eventual_reading, measure_reading }
 import ./report { reports }
 import ./scenes { story_plan }
 import ./share { cohort_share, reported_share }
@@ -40,7 +41,7 @@ fn audit_day(plan: Plan, model: Model, day: Int) {
     == model.received(day).map(case => (case.number, case.waited(day), case.is_open(day)))
 
   for month in Month.all {
-    expect Measure.all.map(measure => measure.read(office, month).in_words())
+    expect Measure.all.map(measure => measure_reading(measure, office, month).in_words())
       == model.figures(day, Int(month))
     for kind in Difficulty.all.map(kind => some(kind)) + [none] {
       expect typical_wait(office, Cohort { month, kind }).in_words()

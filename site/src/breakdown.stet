@@ -2,10 +2,10 @@
 import fields
 import extra/data_table { column }
 import ./calendar { Month }
-import ./lens { Measure, eventual_reading }
-import ./measures { Cohort }
+import ./measures { Cohort, Measure }
 import ./office { Difficulty, Office }
 import ./promise { Promise, Standing }
+import ./reading { eventual_reading }
 import ./share { cohort_share }
 import ./typical { typical_wait }
 

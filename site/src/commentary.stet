@@ -1,7 +1,7 @@
 // A monthly report in words.
 import ./average { Average }
-import ./lens { days_in_words }
 import ./verdict { Figures, trend }
+import ./words { days_in_words }
 
 pub fn commentary(before: Figures, after: Figures) -> Text {
   headline = sentence("The headline", before.headline, after.headline)

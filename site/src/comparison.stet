@@ -1,7 +1,7 @@
 // The same applications under each order, beside the reader's own year.
 import ./calendar { Month }
 import ./game
-import ./lens { Measure }
+import ./measures { Measure }
 import ./office { Office, Order }
 import ./pile_chart { Ledger, PileChart }
 import ./readout { Readout }

@@ -5,7 +5,8 @@ import ./calendar { Month, date_in_words }
 import ./checklist { Checklist }
 import ./game
 import ./history { History }
-import ./lens { Lens, Measure, Side }
+import ./lens { Lens, Side }
+import ./measures { Measure }
 import ./office { Office, Order }
 import ./pile_chart { Ledger, PileChart, PromiseKey }
 import ./promise_panel { PromisePanel }

@@ -1,10 +1,10 @@
 // This file proves that time never makes a liar of the eventual wait of a month's applicants, or of
 // one kind of them. The page doesn't run any of it.
-import ./lens { Reading, eventual_reading }
 import ./measures {
   Cohort, EventualWait, applicants, applied_in, days_until, days_waited, eventual_wait,
 }
 import ./office { Office }
+import ./reading { Reading, eventual_reading }
 import ./year { Plan, agree_before, later_days_continue, office_on }
 
 // A wait that was called known never changes, and an "at least" is never undercut.

@@ -3,8 +3,7 @@ import fields
 import extra/data_table { column }
 import ./copy_link { CopyLinkButton }
 import ./game
-import ./lens { Measure }
-import ./measures { Cohort }
+import ./measures { Cohort, Measure }
 import ./office { Office }
 import ./promise { Promise }
 import ./report { Report }

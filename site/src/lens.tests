@@ -1,4 +1,5 @@
 import ./helpers { office_after_lurch }
+import ./reading { measure_reading }
 import ./year { Plan, last_day, office_on }
 
 test "each figure is the average of just the bars that it's said to count" (
@@ -9,7 +10,7 @@ test "each figure is the average of just the bars that it's said to count" (
   office = office_on(last_day(plan) - Int(days_short) % 30, plan)
   counted = bars_of(office).filter(bar => lens.counts(bar, office.today))
   (total, cases) = (counted.sum(bar => bar.days), counted.size)
-  match lens.measure.read(office, lens.month) {
+  match measure_reading(lens.measure, office, lens.month) {
     :days(days) => expect 2 * (total - days * cases).abs() <= cases and cases > 0
     :at_least(days) => expect days == total / cases and counted.any(bar => bar.is_open)
     :nobody => expect cases == 0
@@ -31,8 +32,4 @@ test "each measure says whom it counts and whom it leaves out" {
     "20 people who applied in May, 13 still waiting",
     "123 people who applied in other months, 17 still waiting",
   ]
-}
-
-test "an \"at least\" is rounded down, even from 76.9 days" {
-  expect Measure.eventual.read(office_after_lurch(), :june).in_words() == "at least 76 days"
 }

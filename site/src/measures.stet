@@ -3,6 +3,21 @@ import ./average { Average, average_of }
 import ./calendar { Month, days_in_month }
 import ./office { Application, Difficulty, Office }
 
+// The label is its name in the books.
+pub table Measure | label: Str {
+  headline        | "Headline"
+  open_age        | "Age of open cases"
+  eventual        | "Eventual wait"
+}
+
+pub fn Measure.title(self, month: Month) -> Text {
+  match self {
+    :headline => "The headline"
+    :open_age => "Still waiting"
+    :eventual => "{month.label}’s applicants"
+  }
+}
+
 // The average wait of the cases that closed in the last 30 days. This is the published figure.
 pub fn headline(office: Office) -> Average? {
   spec counted = office.closed.filter(case => office.today - case.closed < 30)

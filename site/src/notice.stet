@@ -1,11 +1,12 @@
 // What a portal could tell its applicants, with each figure saying whom it's about.
 import ./calendar { Month }
-import ./lens { Measure, days_in_words, people, reading_of }
-import ./measures { Cohort, applied_in, eventual_wait, headline, open_age }
+import ./measures { Cohort, Measure, applied_in, eventual_wait, headline, open_age }
 import ./office { Office }
 import ./promise { Promise }
+import ./reading { measure_reading, reading_of }
 import ./share { cohort_share, reported_share }
 import ./typical { typical_wait }
+import ./words { days_in_words, people }
 
 pub fn notice(measure: Measure, office: Office, promise: Promise) -> Text {
   match measure {
@@ -62,7 +63,7 @@ spec fn is_overdue(month: Month, office: Office) -> Bool {
 }
 
 fn about_month(office: Office, month: Month, promise: Promise) -> Text? {
-  reading = Measure.eventual.read(office, month)
+  reading = measure_reading(:eventual, office, month)
   wait = match reading {
     :days(_) =>
       "Everyone who applied in {month.label} has an answer, after {reading.in_words()} on average."

@@ -1,8 +1,9 @@
 // The words of the opening story.
-import ./lens { Measure, people }
+import ./measures { Measure }
 import ./report { report_for }
 import ./scenes { Scene, story_plan }
 import ./verdict_card { VerdictCard }
+import ./words { people }
 
 pub view Passage(scene: Scene) {
   match scene {

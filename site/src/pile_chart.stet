@@ -4,6 +4,7 @@ import ./inspector { Inspector }
 import ./lens { Lens }
 import ./office { Office }
 import ./promise { Promise }
+import ./reading { measure_reading }
 import ./scale { Scale }
 
 // The dots above an open bar take this much of the chart's height.
@@ -81,7 +82,7 @@ view Column(bar: Bar, is_highlighted: Bool, is_calm: Bool, is_late: Bool, trail:
 
 // A line across the bars, at the height of the measure. Its label gives way to the promise's.
 view Level(lens: Lens, office: Office, scale: Scale, promise: Promise?) {
-  live reading = lens.measure.read(office, lens.month)
+  live reading = measure_reading(lens.measure, office, lens.month)
 
   if @reading.level() is some(days) {
     <div

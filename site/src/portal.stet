@@ -2,9 +2,9 @@
 import icons { Icon }
 import ./calendar { date_in_words }
 import ./game
-import ./lens { Measure, reading_of }
-import ./measures { headline }
+import ./measures { Measure, headline }
 import ./notice { notice }
+import ./reading { reading_of }
 import ./scenes { Scene }
 import ./share { reported_share }
 

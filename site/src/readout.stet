@@ -1,10 +1,11 @@
 import ./calendar { Month }
-import ./lens { Measure }
+import ./measures { Measure }
 import ./office { Office }
+import ./reading { measure_reading }
 
 // One measure's name, its figure, and what that's an average of.
 pub view Readout(measure: Measure, office: Office, month: Month) {
-  live reading = measure.read(office, month)
+  live reading = measure_reading(measure, office, month)
 
   <span class="readout measure-{measure.name}">
     <span class="name">{measure.title(month)}</span>

@@ -1,7 +1,9 @@
 // The opening story: what its office does, and how each passage looks at it.
 import ./calendar { Month }
-import ./lens { Lens, Measure, Side }
+import ./lens { Lens, Side }
+import ./measures { Measure }
 import ./office { Office }
+import ./reading { measure_reading }
 import ./year { Plan, office_on }
 
 // The office takes the newest first in July and August, and the oldest before and after.
@@ -28,4 +30,6 @@ pub fn Scene.office(self) -> Office { office_on(@end_of.end(), story_plan) }
 pub fn Scene.lens(self) -> Lens? { Lens { measure: try @measure, month: @follows, side: @side } }
 
 // The passages quote their figures from here, so they can't disagree with the chart.
-pub fn Scene.quote(self, measure: Measure) -> Text { measure.read(@office(), @follows).in_words() }
+pub fn Scene.quote(self, measure: Measure) -> Text {
+  measure_reading(measure, @office(), @follows).in_words()
+}

@@ -1,8 +1,8 @@
 // A measure through the year.
 import ./calendar { Month }
-import ./lens { Measure, Reading, reading_of }
-import ./measures { Cohort, applied_in }
+import ./measures { Cohort, Measure, applied_in }
 import ./office { Office }
+import ./reading { Reading, measure_reading, reading_of }
 import ./report { Report }
 
 // The first two measures stand as they were at the month's end. The third is as the office knows it
@@ -11,13 +11,13 @@ pub fn reading_in(report: Report, measure: Measure, office: Office) -> Reading {
   claim match measure {
     :headline => result.is_nearest_to(report.after.headline)
     :open_age => result.is_nearest_to(report.after.open_age)
-    :eventual => result == Measure.eventual.read(office, report.month)
+    :eventual => result == measure_reading(:eventual, office, report.month)
   }
 
   match measure {
     :headline => reading_of(report.after.headline)
     :open_age => reading_of(report.after.open_age)
-    :eventual => measure.read(office, report.month)
+    :eventual => measure_reading(measure, office, report.month)
   }
 }
 

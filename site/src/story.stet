@@ -1,7 +1,7 @@
 // The opening story. Its chart stays in view, and follows the passage that's being read.
 import page
 import ./calendar { date_in_words }
-import ./lens { Measure }
+import ./measures { Measure }
 import ./passages { Passage }
 import ./pile_chart { Ledger, PileChart }
 import ./playback { playback }

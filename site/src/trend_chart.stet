@@ -3,7 +3,7 @@ import page
 import widgets/floating
 import ./calendar { Month, months_in_year }
 import ./gridlines { Gridlines }
-import ./lens { Measure }
+import ./measures { Measure }
 import ./office { Office }
 import ./report { Report }
 import ./scale { Scale, scale_for }

@@ -1,7 +1,7 @@
 // The typical wait, which is the median.
-import ./lens { Reading }
 import ./measures { Cohort, applicants, applied_in }
 import ./office { Office }
+import ./reading { Reading }
 
 // An open case counts for its days so far. Those can only grow, so the middle one is "at least",
 // until half of the cohort have been answered within it.
