@@ -85,7 +85,7 @@ view Portrait(office: Office, scale: Scale) {
       <Readout measure={measure} office={office} month={@followed}/>
     }
   </div>
-  <PileChart office={office} scale={scale}/>
+  <PileChart kind={:rival} office={office} scale={scale}/>
   <Ledger office={office}/>
   <div class="in-time">
     <p class="kicker">"Answered within {game.promise.days} days"</p>

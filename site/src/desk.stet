@@ -131,14 +131,7 @@ view Dashboard(office: Office, scale: Scale, month: Month) {
         <p class="kicker today">{date_in_words(office.today)}</p>
         <Ledger office={office}/>
       </div>
-      <PileChart
-        office={office}
-        scale={scale}
-        lens={@lens}
-        is_calm={true}
-        has_margin={true}
-        promise={game.promise}
-      />
+      <PileChart kind={:desk(@lens, game.promise)} office={office} scale={scale}/>
       <PromiseKey promise={game.promise}/>
       <div class="choices">
         <SidePicker side={edit @side} lens={@lens} office={office}/>

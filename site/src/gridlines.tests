@@ -22,10 +22,10 @@ test "the promise's line stands at its height, even above the tallest bar" {
   tab = open_page(each("/#office", "/?year=oooonn#office"))
   for days in [90, 60] {
     tab.click("{days} days")
-    line = tab.bounding_box(css(".desk .deadline"))
+    line = tab.bounding_box(css(".desk .promise-line"))
     expect days_at(tab, ".desk", line.y + 1.0) == F64(days)
     expect line.y > tab.bounding_box(css(".desk .plot")).y
-    expect tab.texts(css(".desk .deadline")) == ["Promise: {days} days"]
+    expect tab.texts(css(".desk .promise-line")) == ["Promise: {days} days"]
   }
 }
 

@@ -68,7 +68,7 @@ pub fn read(tab: BrowserTab, selector: Str) -> List<Text> { tab.texts(css(select
 // room that bars can take, of the scale's numbers, of the words round the chart and of any other
 // label.
 pub fn expect_labels_clear(tab: BrowserTab, sheet: Str) {
-  selector = "{sheet} :is(.level, .deadline) span"
+  selector = "{sheet} :is(.level, .promise-line) span"
   if read(tab, selector).is_empty() { return }
   expect not tab.overflows_horizontally(css(selector))
 

@@ -38,9 +38,9 @@ svg {
 
 /* The strip tells the two groups apart even where their bars are a pixel high, so neither has to
    fade far. */
-.calm { row-gap: calc(var(--chart-height) * 0.055) }
-.calm svg { overflow: visible }
-.calm .column:not(.highlighted) { fill-opacity: 0.62; stroke-opacity: 0.62 }
+.desk-chart { row-gap: calc(var(--chart-height) * 0.055) }
+.desk-chart svg { overflow: visible }
+.desk-chart .column:not(.highlighted) { fill-opacity: 0.62; stroke-opacity: 0.62 }
 .strip { fill: var(--strip-rest); fill-opacity: 1; shape-rendering: crispEdges }
 .highlighted .strip { fill: var(--strip) }
 
@@ -55,11 +55,11 @@ svg {
 }
 
 /* A solid line would hide the short bars that a low headline counts. */
-.calm .level { border-top-width: 1px; margin-bottom: 0; background: none; box-shadow: none }
+.desk-chart .level { border-top-width: 1px; margin-bottom: 0; background: none; box-shadow: none }
 
 .level.floor { border-top-style: dashed }
 
-.deadline {
+.promise-line {
   position: absolute;
   inset-inline: 0;
   margin-bottom: -1px;
@@ -68,10 +68,11 @@ svg {
   pointer-events: none;
 }
 
-/* Bars can cross a line almost anywhere, so its label is in a margin beside them. */
-.has-margin { padding-right: 3.9rem }
+/* Bars can cross a line almost anywhere, so its label is in a margin beside them. The story keeps
+   its margin while it has no line, so that its bars stay still. */
+.story-chart, .desk-chart { padding-right: 3.9rem }
 
-.level span, .deadline span {
+.level span, .promise-line span {
   position: absolute;
   left: calc(100% + 0.35rem);
   width: 3.55rem;
@@ -81,8 +82,8 @@ svg {
 
 /* The promise's label reaches 1.1em each side of its line, and the measure's stays beyond that. */
 .level span { color: var(--measure) }
-.over-promise span { translate: 0 min(-50%, var(--down-to-promise) - 1.6em - 100%) }
-.under-promise span { translate: 0 max(-50%, var(--down-to-promise) + 1.6em) }
+.level .over-promise { translate: 0 min(-50%, var(--down-to-promise) - 1.6em - 100%) }
+.level .under-promise { translate: 0 max(-50%, var(--down-to-promise) + 1.6em) }
 
 .promise-key {
   display: flex;
@@ -92,9 +93,9 @@ svg {
 }
 
 .promise-key p { margin: 0 }
-.line-key { display: none; font-weight: 700 }
+.promise-line-key { display: none; font-weight: 700 }
 
-.line-key::before {
+.promise-line-key::before {
   content: "";
   display: inline-block;
   width: 1em;
@@ -106,9 +107,9 @@ svg {
 /* A phone's bars have no width to spare, so there the promise's label is in the key. The measure's is
    left off, as its figure stands above the chart. */
 @media (width < 40rem) {
-  .has-margin { padding-right: 0 }
-  .level span, .deadline span { display: none }
-  .line-key { display: block }
+  .story-chart, .desk-chart { padding-right: 0 }
+  .level span, .promise-line span { display: none }
+  .promise-line-key { display: block }
 }
 
 .sample {

@@ -13,26 +13,36 @@ const trail_fraction = 0.045
 // A late bar has a stripe at each step of this much.
 const stripe_fraction = 0.04
 
-// The drawing's own units are applications across and days up. A calm chart highlights a bar with a
-// strip under its foot, and not a wash behind it. The lines' labels go in a margin, which a chart
-// that ever has a line keeps throughout, so that its bars stay still.
-pub view PileChart(
-  office: Office,
-  scale: Scale,
-  lens: Lens? = none,
-  featured: Int? = none,
-  is_calm: Bool = false,
-  has_margin: Bool = false,
-  promise: Promise? = none,
-) {
+pub type ChartKind =
+  // The story's chart highlights with a wash behind the bars, and may tell of one bar unasked.
+  | story(lens: Lens?, featured: Int?)
+  // The desk's highlights with a strip under the bars, and shows the promise's line and stripes.
+  | desk(lens: Lens, promise: Promise)
+  // Each of the four offices has just its bars, with no line and so no margin for a label.
+  | rival
+
+fn ChartKind.lens(self) -> Lens? {
+  match self {
+    :story(lens, _) => lens
+    :desk(lens, _) => lens
+    :rival => none
+  }
+}
+
+// The drawing's own units are applications across and days up.
+pub view PileChart(kind: ChartKind, office: Office, scale: Scale) {
+  live lens = kind.lens()
+  live featured = if kind is :story(_, number) { number } else { none }
+  live promise: Promise? = if kind is :desk(_, made) { made } else { none }
+  live is_desk = kind is :desk(_, _)
   live bars = bars_of(office)
   live stripe = scale.days * stripe_fraction
 
   <div
     class="pile"
-    class.has-lens={lens is not none}
-    class.calm={is_calm}
-    class.has-margin={has_margin}
+    class.story-chart={kind is :story(_, _)}
+    class.desk-chart={@is_desk}
+    class.has-lens={@lens is not none}
   >
     <div class="plot">
       <svg
@@ -45,29 +55,29 @@ pub view PileChart(
         for bar in @bars key bar.application.number {
           <Column
             bar={bar}
-            is_highlighted={lens?.highlights(bar, office.today) else false}
-            is_calm={is_calm}
-            is_late={promise?.standing(bar) == :late}
+            is_highlighted={@lens?.highlights(bar, office.today) else false}
+            has_strip={@is_desk}
+            is_late={@promise?.standing(bar) == :late}
             trail={scale.days * trail_fraction}
           />
         }
       </svg>
       <Gridlines scale={scale}/>
-      if promise is some(made) { <PromiseLine promise={made} scale={scale}/> }
-      if lens is some(chosen) {
-        <Level lens={chosen} office={office} scale={scale} promise={promise}/>
+      if @promise is some(made) { <PromiseLine promise={made} scale={scale}/> }
+      if @lens is some(chosen) {
+        <Level lens={chosen} office={office} scale={scale} promise={@promise}/>
       }
-      <Inspector bars={@bars} scale={scale} featured={featured} promise={promise}/>
+      <Inspector bars={@bars} scale={scale} featured={@featured} promise={@promise}/>
     </div>
     <MonthAxis office={office} scale={scale}/>
   </div>
 }
 
-view Column(bar: Bar, is_highlighted: Bool, is_calm: Bool, is_late: Bool, trail: F64) {
+view Column(bar: Bar, is_highlighted: Bool, has_strip: Bool, is_late: Bool, trail: F64) {
   live left = F64(bar.application.number)
 
   <g class="column" class.open={bar.is_open} class.highlighted={is_highlighted}>
-    if is_calm {
+    if has_strip {
       <rect class="strip" x={@left} y="1.5%" width="1" height="3.5%"/>
     } else if is_highlighted {
       <rect class="highlight" x={@left} y="-100%" width="1" height="100%"/>
@@ -88,25 +98,31 @@ view Level(lens: Lens, office: Office, scale: Scale, promise: Promise?) {
     <div
       class="level measure-{lens.measure.name}"
       class.floor={@reading is :at_least(_)}
-      class.over-promise={promise is some(made) and days >= made.days}
-      class.under-promise={promise is some(made) and days < made.days}
       style.bottom="{scale.percent_up(days)}%"
-      style.--down-to-promise="{scale.percent_up(days - (promise?.days else 0))}cqh"
     >
-      <span>{@reading.in_words()}</span>
+      if promise is some(made) {
+        <span
+          class={if days >= made.days { "over-promise" } else { "under-promise" }}
+          style.--down-to-promise="{scale.percent_up(days - made.days)}cqh"
+        >
+          {@reading.in_words()}
+        </span>
+      } else {
+        <span>{@reading.in_words()}</span>
+      }
     </div>
   }
 }
 
 view PromiseLine(promise: Promise, scale: Scale) {
-  <div class="deadline" style.bottom="{scale.percent_up(promise.days)}%">
+  <div class="promise-line" style.bottom="{scale.percent_up(promise.days)}%">
     <span>{label_of(promise)}</span>
   </div>
 }
 
 pub view PromiseKey(promise: Promise) {
   <div class="promise-key">
-    <p class="line-key">{label_of(promise)}</p>
+    <p class="promise-line-key">{label_of(promise)}</p>
     <p class="late-key"><i class="sample"></i><i class="sample open"></i>"Striped bars are late"</p>
   </div>
 }

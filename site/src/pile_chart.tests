@@ -24,7 +24,7 @@ test "only the desk's chart shows the promise" {
   tab = open_page("/?year=nnnnnn&promise=14")
   settle()
   expect tab.count(css(".stage .callout")) == 1 and tab.count(css(".standing")) == 0
-  for part in [".deadline", ".stripes", ".late-key", ".line-key"] {
+  for part in [".promise-line", ".stripes", ".late-key", ".promise-line-key"] {
     expect tab.count(css(part)) == tab.count(css(".desk {part}")) > 0
   }
 }
@@ -32,7 +32,7 @@ test "only the desk's chart shows the promise" {
 test "the four offices' charts have no margin, line, strip, wash or stripes" {
   set_time_limit(2m)
   tab = open_page("/?year=nnnnnn#office", is_still: true)
-  for part in [".level", ".deadline", ".strip", ".highlight", ".stripes"] {
+  for part in [".level", ".promise-line", ".strip", ".highlight", ".stripes"] {
     expect tab.count(css(".rival {part}")) == 0 and tab.count(css(part)) > 0
   }
 
@@ -46,7 +46,7 @@ test "the four offices' charts have no margin, line, strip, wash or stripes" {
 test "the promise's label is in view and clear of the bars, in a wide window or on a phone" {
   set_time_limit(2m)
   tab = open_page("/?year=ooooeenneo&promise=14")
-  (beside, in_key) = (".desk .deadline span", ".desk .line-key")
+  (beside, in_key) = (".desk .promise-line span", ".desk .promise-line-key")
   for (width, shown) in [(1280, beside), (640, beside), (390, in_key), (320, in_key)] {
     tab.resize(width, 800)
     expect read(tab, "{beside}, {in_key}") == ["Promise: 14 days"]

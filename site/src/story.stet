@@ -56,13 +56,7 @@ view Stage(scene: Scene) {
       <p class="kicker today">{date_in_words(@shown.office.today)}</p>
       <Ledger office={@shown.office}/>
     </div>
-    <PileChart
-      office={@shown.office}
-      scale={@shown.scale}
-      lens={scene.lens()}
-      featured={@featured}
-      has_margin={true}
-    />
+    <PileChart kind={:story(scene.lens(), @featured)} office={@shown.office} scale={@shown.scale}/>
     <figcaption>
       if scene.lens() is some(lens) {
         <b class="marked">"{lens.side.label}:"</b>
