@@ -30,7 +30,7 @@ Some rules say that a figure won't change later. That's whatever orders come nex
 - Proved: once a month is over, its eventual wait counts all of its applicants. It's "at least" while any of them is waiting, and a plain figure otherwise. The same goes for each kind of case on its own (`measures.stet`, `calendar.stet`).
 - Proved: an average that's "at least" is rounded down, and the others go to the nearest day. In words, such a wait begins "at least", and so does its figure in a tip on the year's chart (`reading.stet`, `series.stet`).
 - Proved: once a month is over, its [typical wait](#the-typical-wait) is the middle one among all of its applicants, with an open case counted by its days so far. It's a plain figure just when half of them or more have been answered within it, and "at least" otherwise. The same goes for each kind of case on its own (`typical.stet`).
-- Proved: a plain eventual or typical wait never changes later, and an "at least" never turns out to be too high (`foresight.stet`, `typical_foresight.stet`).
+- Proved: a plain eventual or typical wait never changes later, and an "at least" never turns out to be too high (`eventual_foresight.stet`, `typical_foresight.stet`).
 
 **An improvement is called misleading only when the headline falls while the waiting cases grow older on average.**
 - Proved: a month is called misleading just when its figures, in whole days, show both changes. The exact averages have then made both changes too, so rounding can let a month off but never accuses one (`verdict.stet`).

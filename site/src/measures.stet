@@ -91,6 +91,10 @@ pub spec fn applicants(office: Office, cohort: Cohort) -> Int {
   office.closed.count(case => cohort.has(case.application)) + applied_in(cohort, office.open)
 }
 
+pub proof fn nobody_is_left_out(office: Office, cohort: Cohort) {
+  claim applicants(office, cohort) == applied_in(cohort, office.received)
+}
+
 // All the days that a cohort has waited so far.
 pub spec fn days_waited(office: Office, cohort: Cohort) -> Int {
   office.closed.sum(case => days_until(case.closed, case.application, cohort))

@@ -1,7 +1,8 @@
 // This file proves that time never makes a liar of what the page says about a promise. The page
 // doesn't run any of it.
 import ./bars { bars_of }
-import ./measures { Cohort, applied_in }
+import ./foresight { answered_since, nobody_joins_or_leaves }
+import ./measures { Cohort }
 import ./office { Application, ClosedCase, Office }
 import ./promise { Promise }
 import ./share { Share, cohort_share }
@@ -75,27 +76,20 @@ proof fn both_sides_only_grow(earlier: Office, later: Office, promise: Promise, 
   spec now = promise.tally(later, cohort)
   claim now.applied == then.applied and now.in_time >= then.in_time and now.late >= then.late
 
-  newcomers = later.received[earlier.received.size..]
-  answered = later.closed[earlier.closed.size..]
-  prove later.received == earlier.received + newcomers
-  prove later.closed == earlier.closed + answered
-
-  // The month was over, so none of the newcomers belongs to it.
-  prove every application in newcomers { not cohort.has(application) }
-  prove applied_in(cohort, later.received) == applied_in(cohort, earlier.received)
+  (day, answered) = (earlier.today, answered_since(earlier, later))
+  nobody_joins_or_leaves(
+    earlier,
+    later,
+    cohort,
+    application => Int(has_time_left(application, day, promise, cohort)),
+  )
   prove in_time(later.closed, promise, cohort)
     == in_time(earlier.closed, promise, cohort) + in_time(answered, promise, cohort)
 
   // Whoever has made it since, or still could, was among those who could then.
-  day = earlier.today
-  closed_and_open_add_up(earlier, promise, cohort, day)
-  closed_and_open_add_up(later, promise, cohort, day)
-  prove later.received.count(application => has_time_left(application, day, promise, cohort))
-    == earlier.received.count(application => has_time_left(application, day, promise, cohort))
   prove then.undecided
     == answered.count(case => has_time_left(case.application, day, promise, cohort))
       + later.open.count(application => has_time_left(application, day, promise, cohort))
-  prove every case in answered { case.closed > day }
   prove in_time(answered, promise, cohort)
     <= answered.count(case => has_time_left(case.application, day, promise, cohort))
   prove now.undecided
@@ -115,10 +109,4 @@ spec fn has_time_left(
   cohort: Cohort,
 ) -> Bool {
   cohort.has(application) and day - application.arrived < promise.days
-}
-
-proof fn closed_and_open_add_up(office: Office, promise: Promise, cohort: Cohort, day: Int) {
-  claim office.received.count(application => has_time_left(application, day, promise, cohort))
-    == office.closed.count(case => has_time_left(case.application, day, promise, cohort))
-      + office.open.count(application => has_time_left(application, day, promise, cohort))
 }

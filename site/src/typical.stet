@@ -1,5 +1,5 @@
 // The typical wait, which is the median.
-import ./measures { Cohort, applicants, applied_in }
+import ./measures { Cohort, applied_in, nobody_is_left_out }
 import ./office { Office }
 import ./reading { Reading }
 
@@ -60,10 +60,6 @@ fn middle_of(waits: [Int]) -> Int? {
   // Only those before its place can be shorter.
   prove in_order[place..].count(wait => wait < middle) == 0
   middle
-}
-
-proof fn nobody_is_left_out(office: Office, cohort: Cohort) {
-  claim applicants(office, cohort) == applied_in(cohort, office.received)
 }
 
 pub spec fn answered_within(days: Int, office: Office, cohort: Cohort) -> Int {

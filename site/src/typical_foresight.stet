@@ -1,6 +1,6 @@
 // This file proves that time never makes a liar of the typical wait: a plain figure never changes,
 // and an "at least" is never undercut. The page doesn't run any of it.
-import ./foresight { still_reads_true }
+import ./foresight { answered_since, nobody_joins_or_leaves, still_reads_true }
 import ./measures { Cohort, applied_in }
 import ./office { Application, Office }
 import ./typical { answered_within, typical_wait, waited_at_most }
@@ -53,24 +53,18 @@ proof fn waits_only_grow(days: Int, earlier: Office, later: Office, cohort: Coho
   claim answered_within(days, later, cohort) >= answered_within(days, earlier, cohort)
   claim waited_at_most(days, later, cohort) <= waited_at_most(days, earlier, cohort)
 
-  newcomers = later.received[earlier.received.size..]
-  answered = later.closed[earlier.closed.size..]
-  prove later.received == earlier.received + newcomers
-  prove later.closed == earlier.closed + answered
-
-  // The month was over, so none of the newcomers belongs to it.
-  then = earlier.today
-  prove every application in newcomers { not cohort.has(application) }
-  prove later.received.count(application => is_within(days, then, application, cohort))
-    == earlier.received.count(application => is_within(days, then, application, cohort))
-  closed_and_open_add_up(days, then, earlier, cohort)
-  closed_and_open_add_up(days, then, later, cohort)
+  (then, answered) = (earlier.today, answered_since(earlier, later))
+  nobody_joins_or_leaves(
+    earlier,
+    later,
+    cohort,
+    application => Int(is_within(days, then, application, cohort)),
+  )
 
   // Whoever was waiting then has been answered since, or is waiting still, and has waited longer.
   prove earlier.open.count(application => is_within(days, then, application, cohort))
     == answered.count(case => is_within(days, then, case.application, cohort))
       + later.open.count(application => is_within(days, then, application, cohort))
-  prove every case in answered { case.closed > then }
   prove answered.count(case => is_within(days, case.closed, case.application, cohort))
     <= answered.count(case => is_within(days, then, case.application, cohort))
   prove later.open.count(application => is_within(days, later.today, application, cohort))
@@ -82,10 +76,4 @@ proof fn waits_only_grow(days: Int, earlier: Office, later: Office, cohort: Coho
 
 spec fn is_within(days: Int, until: Int, application: Application, cohort: Cohort) -> Bool {
   cohort.has(application) and until - application.arrived <= days
-}
-
-proof fn closed_and_open_add_up(days: Int, until: Int, office: Office, cohort: Cohort) {
-  claim office.received.count(application => is_within(days, until, application, cohort))
-    == office.closed.count(case => is_within(days, until, case.application, cohort))
-      + office.open.count(application => is_within(days, until, application, cohort))
 }
