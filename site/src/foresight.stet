@@ -38,12 +38,11 @@ pub proof fn nobody_joins_or_leaves(
 
   newcomers = later.received[earlier.received.size..]
   prove later.received == earlier.received + newcomers
-  prove later.closed == earlier.closed + answered
 
   // The month was over, so none of the newcomers belongs to it.
   prove every application in newcomers { not cohort.has(application) }
-  prove later.received.sum(application => amount(application))
-    == earlier.received.sum(application => amount(application))
+
+  // So the same people are closed or open on both days.
   closed_and_open_add_up(earlier, amount)
   closed_and_open_add_up(later, amount)
 }
