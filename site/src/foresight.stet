@@ -42,7 +42,7 @@ pub proof fn nobody_joins_or_leaves(
   // The month was over, so none of the newcomers belongs to it.
   prove every application in newcomers { not cohort.has(application) }
 
-  // So the same people are closed or open on both days.
+  // So it has the same people on both days, and each of them is either closed or open.
   closed_and_open_add_up(earlier, amount)
   closed_and_open_add_up(later, amount)
 }
