@@ -121,7 +121,7 @@ test "the followed month outlasts a reload, and goes in the copied link" {
 test "a link can follow a month that's yet to come, and starting over and Undo leave it alone" {
   set_time_limit(2m)
   tab = open_page("/?year=ooo&promise=14&follow=june")
-  expect read(tab, ".breakdown tbody td:nth-child(6)")[3] == "too early to say"
+  expect read(tab, ".breakdown td.column-share")[3] == "too early to say"
   for (button, address) in [
     ("Start over", "/?year=&promise=14&follow=june"),
     ("Undo", "/?year=ooo&promise=14&follow=june"),

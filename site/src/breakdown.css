@@ -50,14 +50,24 @@
     white-space: normal;
   }
 
-  .breakdown :global(th:nth-child(5)) { padding-left: 0.5rem }
-  .breakdown :global(td:first-child) { font-weight: 700 }
-  .breakdown :global(th:nth-child(n + 6)) { position: absolute; clip-path: inset(50%) }
+  .breakdown :global(th.column-undecided) { padding-left: 0.5rem }
+  .breakdown :global(td.column-kind) { font-weight: 700 }
 
-  .breakdown :global(td:nth-child(n + 6)) { grid-column: 1 / -1; display: block; text-align: start }
+  /* These have a line each, which begins with the column's title in place of a heading. */
+  .breakdown :global(th:is(.column-share, .column-eventual, .column-typical)) {
+    position: absolute;
+    clip-path: inset(50%);
+  }
 
-  .breakdown :global(td::before) { font-weight: 400; color: var(--soft-ink) }
-  .breakdown :global(td:nth-child(6)::before) { content: "Share: " / "" }
-  .breakdown :global(td:nth-child(7)::before) { content: "Eventual wait: " / "" }
-  .breakdown :global(td:nth-child(8)::before) { content: "Typical wait: " / "" }
+  .breakdown :global(td:is(.column-share, .column-eventual, .column-typical)) {
+    grid-column: 1 / -1;
+    display: block;
+    text-align: start;
+  }
+
+  .breakdown :global(td:is(.column-share, .column-eventual, .column-typical)::before) {
+    content: attr(data-label) ": " / "";
+    font-weight: 400;
+    color: var(--soft-ink);
+  }
 }

@@ -1,12 +1,13 @@
 // A month's applicants against the promise, by the kind of their case.
 import fields
-import extra/data_table { column }
+import extra/data_table
 import ./calendar { Month }
 import ./measures { Cohort, Measure }
 import ./office { Difficulty, Office }
 import ./promise { Promise, Standing }
 import ./reading { eventual_reading }
 import ./share { cohort_share }
+import ./table_columns { Heading, named_column }
 import ./typical { typical_wait }
 
 data Row {
@@ -38,14 +39,14 @@ fn row_for(cohort: Cohort, office: Office, promise: Promise) -> Row {
 
 // The rows can't be sorted, since the last is the sum of the others.
 const columns: List<data_table.Column> = [
-  column("kind", "Kind", sortable: false),
-  column("applied", "Applied", sortable: false),
-  column("in_time", Standing.in_time.label, sortable: false),
-  column("late", Standing.late.label, sortable: false),
-  column("undecided", Standing.undecided.label, sortable: false),
-  column("share", "Share", sortable: false, numeric: true),
-  column("eventual", Measure.eventual.label, sortable: false, numeric: true),
-  column("typical", "Typical wait", sortable: false, numeric: true),
+  named_column("kind", "Kind"),
+  named_column("applied", "Applied"),
+  named_column("in_time", Standing.in_time.label),
+  named_column("late", Standing.late.label),
+  named_column("undecided", Standing.undecided.label),
+  named_column("share", "Share", numeric: true),
+  named_column("eventual", Measure.eventual.label, numeric: true),
+  named_column("typical", "Typical wait", numeric: true),
 ]
 
 pub view Breakdown(office: Office, month: Month, promise: Promise) {
@@ -56,6 +57,10 @@ pub view Breakdown(office: Office, month: Month, promise: Promise) {
 
   <div class="breakdown">
     <p class="kicker">{@title}</p>
-    <data_table.Table table={@table} label={@title} cards={false}/>
+    <data_table.Table table={@table} label={@title} cards={false}>
+      view header(_, column) {
+        <Heading column={column}/>
+      }
+    </data_table.Table>
   </div>
 }

@@ -6,7 +6,7 @@ with test_tabs
 fn rows(tab: BrowserTab) -> List<Text> { read(tab, ".breakdown tbody tr") }
 
 // Simple, Routine, Tangled and All.
-fn typical_waits(tab: BrowserTab) -> List<Text> { read(tab, ".breakdown tbody td:last-child") }
+fn typical_waits(tab: BrowserTab) -> List<Text> { read(tab, ".breakdown td.column-typical") }
 
 test "a month's share is one figure while its late cases are still open" {
   tab = open_page("/?year=nnnnnn")
@@ -82,10 +82,36 @@ test "on a phone, the typical wait has its own line under the eventual wait" {
   set_time_limit(2m)
   tab = open_page("/?year=nnnnnn")
   tab.resize(390, 800)
-  eventual = tab.bounding_boxes(css(".breakdown td:nth-child(7)"))
-  for row, typical in tab.bounding_boxes(css(".breakdown td:nth-child(8)")) {
+  eventual = tab.bounding_boxes(css(".breakdown td.column-eventual"))
+  for row, typical in tab.bounding_boxes(css(".breakdown td.column-typical")) {
     expect (typical.x, typical.width) == (eventual[row].x, eventual[row].width)
     expect typical.y >= eventual[row].y + eventual[row].height
+  }
+}
+
+test "on the narrowest phone, a row's counts share a line, and its figures follow under their titles" {
+  set_time_limit(2m)
+  tab = open_page("/?year=ooooeenneo&promise=14", window: (320, 800), is_still: true)
+  tangled = ".breakdown tbody tr:nth-child(3)"
+  expect read(tab, "{tangled} .column-kind") == ["Tangled"]
+
+  var above = tab.bounding_box(css("{tangled} .column-kind"))
+  for (field, count) in [("applied", "5"), ("in_time", "0"), ("late", "5"), ("undecided", "0")] {
+    cell = "{tangled} .column-{field}"
+    expect read(tab, cell) == [count] and tab.bounding_box(css(cell)).y == above.y
+  }
+
+  // The styles print a cell's `data-label` before it, where a test can't read it.
+  for (field, title, figure) in [
+    ("share", "Share", "0%"),
+    ("eventual", "Eventual wait", "33 days"),
+    ("typical", "Typical wait", "33 days"),
+  ] {
+    cell = "{tangled} .column-{field}"
+    expect tab.attribute(css(cell), "data-label") == title and read(tab, cell) == [figure]
+    line = tab.bounding_box(css(cell))
+    expect line.x == above.x and line.y >= above.y + above.height
+    above = line
   }
 }
 

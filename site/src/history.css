@@ -20,5 +20,5 @@ details {
   details :global(td) { font-size: min(1em, 1.9cqi) }
   details :global(th) { font-size: min(0.93em, 0.875rem, 1.75cqi) }
   details :global(:is(th, td)) { min-width: 0; padding-inline: 0.3rem; white-space: normal }
-  details :global(:is(th, td):nth-child(9)) { padding-left: 1.5vw }
+  details :global(.column-verdict) { padding-left: 1.5vw }
 }

@@ -1,6 +1,6 @@
 // The reader's year so far, as a chart and as a table.
 import fields
-import extra/data_table { column }
+import extra/data_table
 import ./copy_link { CopyLinkButton }
 import ./game
 import ./measures { Cohort, Measure }
@@ -9,6 +9,7 @@ import ./promise { Promise }
 import ./report { Report }
 import ./series { reading_in }
 import ./share { cohort_share, reported_share }
+import ./table_columns { Heading, named_column }
 import ./trend_chart { TrendChart }
 import ./verdict_card { Stamp }
 import ./year { Plan, office_on }
@@ -25,6 +26,8 @@ pub view History() {
 }
 
 data Entry {
+  // The verdict is stamped from this. No column shows it, so the table needs it to be optional.
+  report: Report?,
   month: Text,
   order: Text,
   received: Int,
@@ -38,10 +41,11 @@ data Entry {
   own_share: Text,
 }
 
-Entry is fields.Fields
+Entry is fields.Fields { skip report }
 
 fn entry_for(report: Report, office: Office, plan: Plan, promise: Promise) -> Entry {
   Entry {
+    report,
     month: report.month.label,
     order: report.order.label,
     received: report.received,
@@ -58,17 +62,17 @@ fn entry_for(report: Report, office: Office, plan: Plan, promise: Promise) -> En
 
 // The rows can't be sorted, since each verdict compares its row with the one above.
 const columns: List<data_table.Column> = [
-  column("month", "End of", sortable: false),
-  column("order", "Order", sortable: false),
-  column("received", "Received", sortable: false, numeric: true),
-  column("closed", "Closed", sortable: false, numeric: true),
-  column("open", "Open", sortable: false, numeric: true),
-  column("headline", Measure.headline.label, sortable: false, numeric: true),
-  column("open_age", Measure.open_age.label, sortable: false, numeric: true),
-  column("eventual", Measure.eventual.label, sortable: false, numeric: true),
-  column("verdict", "Verdict", sortable: false),
-  column("reported_share", "Reported share", sortable: false, numeric: true),
-  column("own_share", "Month’s share", sortable: false, numeric: true),
+  named_column("month", "End of"),
+  named_column("order", "Order"),
+  named_column("received", "Received", numeric: true),
+  named_column("closed", "Closed", numeric: true),
+  named_column("open", "Open", numeric: true),
+  named_column("headline", Measure.headline.label, numeric: true),
+  named_column("open_age", Measure.open_age.label, numeric: true),
+  named_column("eventual", Measure.eventual.label, numeric: true),
+  named_column("verdict", "Verdict"),
+  named_column("reported_share", "Reported share", numeric: true),
+  named_column("own_share", "Month’s share", numeric: true),
 ]
 
 view Books() {
@@ -78,10 +82,11 @@ view Books() {
   live table = data_table.table(@entries, entry => entry.month, columns)
 
   <data_table.Table table={@table} label="Monthly reports">
+    view header(_, column) {
+      <Heading column={column}/>
+    }
     view cell(entry, field) {
-      if field == "verdict"
-          and game.reports.first_where(report => report.month.label == entry.month)
-            is some(report) {
+      if field == "verdict" and entry.report is some(report) {
         <Stamp report={report}/>
       } else {
         {@table.cell_text(entry, field)}

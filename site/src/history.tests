@@ -62,13 +62,16 @@ test "a dot that covers another gives both of their figures, by name" {
   }
 }
 
-fn reported_shares(tab: BrowserTab) -> List<Text> { read(tab, ".history td:nth-child(10)") }
-fn own_shares(tab: BrowserTab) -> List<Text> { read(tab, ".history td:nth-child(11)") }
+fn reported_shares(tab: BrowserTab) -> List<Text> { read(tab, ".history td.column-reported_share") }
+fn own_shares(tab: BrowserTab) -> List<Text> { read(tab, ".history td.column-own_share") }
 
 test "the books give a reported share as it was, and a month's own as it's known today" {
   tab = open_page("/?year=oooooo&promise=60")
   tab.click("Open the office’s books")
-  expect read(tab, ".history th")[9..] == ["Reported share", "Month’s share"]
+  expect read(tab, ".history th") == [
+    "End of", "Order", "Received", "Closed", "Open", "Headline", "Age of open cases",
+    "Eventual wait", "Verdict", "Reported share", "Month’s share",
+  ]
   expect reported_shares(tab)[6..] == ["66%", "7%"]
   expect own_shares(tab)[4] == "75%"
 }

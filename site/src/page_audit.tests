@@ -316,9 +316,9 @@ fn audit_months_played(tab: BrowserTab, code: Str) {
   expect read(tab, ".desk .stamp") == [model.verdict(today)]
   expect read(tab, ".desk .commentary")[0].ends_with(model.last_words(today))
   expect tab.count(css(".trend .line.measure-eventual .dot")) == months
-  expect read(tab, ".history tbody tr > :nth-child(8)")
+  expect read(tab, ".history td.column-eventual")
     == List.filled_by(months, month => model.eventual_wait(today, month))
-  expect read(tab, ".history tbody tr > :nth-child(11)")
+  expect read(tab, ".history td.column-own_share")
     == List.filled_by(months, month => model.month_share(today, month, 30))
   expect read(tab, ".yours .figure") == if today < 150 { [] } else { model.figures(150, 3) }
   if not code.is_empty() { expect read(tab, ".boast") == [spell(model.headline(today))] }
